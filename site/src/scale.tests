@@ -1,0 +1,21 @@
+expect note_for(159) == :a2 and note_for(160) == :c3
+expect note_for(1_000_000) == :e5
+expect Note.a2.hertz() == 110.0 and Note.a4.hertz() == 440.0
+expect Note.c4.hertz().to_fixed(2) == "261.63"
+expect darkness(0) == 25 and darkness(900) == 84 and darkness(2300) == 100
+
+test "a growing load climbs through every note of the scale" {
+  var heard = List<Note>()
+  for load in 0..3000 {
+    if heard.last() != note_for(load) { heard.push(note_for(load)) }
+  }
+
+  expect heard == Note.all
+}
+
+test "each note's label names its pitch" {
+  letters = ["C", "", "D", "", "E", "F", "", "G", "", "A", "", "B"]
+  for note in Note.all {
+    expect note.label == "{letters[note.semitone % 12]}{note.semitone / 12 - 1}"
+  }
+}
