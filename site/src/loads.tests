@@ -1,0 +1,25 @@
+// Trunk 0 lies across 1 and 2, which both lie across 3.
+const diamond: List<Timber> = [
+  Timber { weight: 101, crosses: [1, 2] },
+  Timber { weight: 200, crosses: [0, 3] },
+  Timber { weight: 300, crosses: [0, 3] },
+  Timber { weight: 400, crosses: [1, 2] },
+]
+
+fn diamond_loads(freed: [Int]) -> List<Int> { weigh(diamond, freed).map(bearing => bearing.load) }
+
+test "a load is shared among the trunks that are downstream of it" {
+  expect diamond_loads([]) == [101, 250, 351, 1001]
+}
+
+test "freeing a trunk lightens those below it, and burdens the one beside it" {
+  expect diamond_loads([1]) == [101, 0, 401, 801]
+}
+
+test "a trunk that loses all of its supports runs aground" {
+  expect diamond_loads([1, 2]) == [101, 0, 0, 400]
+  expect not weigh(diamond, [1])[0].is_aground
+  expect weigh(diamond, [1, 2])[0].is_aground
+}
+
+expect weigh([], []).is_empty()
