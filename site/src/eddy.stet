@@ -1,0 +1,49 @@
+// The eddy is a loop of beats. Freed trunks line up in it, one behind the other.
+import ./scale { Note }
+
+// A whole jam fills exactly this many beats.
+pub const beats_in_a_circuit = 32
+
+// A longer trunk takes more room in the eddy, so its note is a longer one.
+pub type Beats = Int where 1 <= it <= 3
+
+// `start` is the beat of each circuit on which it knocks.
+pub data Floater { key trunk: Int, note: Note, start: Int, beats: Beats }
+
+pub type Eddy { pub readonly floaters: List<Floater>, beats_filled: Int }
+  claim @beats_filled >= 0
+  claim every floater in @floaters { 0 <= floater.start < @beats_filled }
+  // Trunks knock in the order in which they came, and never two at once.
+  claim every later in 0..@floaters.size {
+    every earlier in 0..later { @floaters[earlier].start < @floaters[later].start }
+  }
+
+pub fn Eddy.new() -> Eddy { Eddy { floaters: [], beats_filled: 0 } }
+
+pub fn Eddy.add(edit self, trunk: Int, note: Note, beats: Beats) {
+  claim @floaters == old @floaters + [Floater { trunk, note, start: old @beats_filled, beats }]
+
+  @floaters.push(Floater { trunk, note, start: @beats_filled, beats })
+  @beats_filled += beats
+}
+
+// The ids of the trunks, in the order in which they came.
+pub fn Eddy.trunks(self) -> List<Int> { @floaters.map(floater => floater.trunk) }
+
+// How many beats one circuit takes. It would widen for a jam that didn't fit.
+pub fn Eddy.circuit(self) -> Int { max(beats_in_a_circuit, @beats_filled) }
+
+// The trunk that knocks on a beat, where beats are counted on through every circuit.
+pub fn Eddy.knock_on(self, beat: Int) -> Floater? {
+  place = beat.floor_mod(@circuit())
+  @floaters.first_where(floater => floater.start == place)
+}
+
+// On every circuit, each trunk knocks on its own beat, and on no other.
+pub proof fn each_trunk_knocks_once_a_circuit(eddy: Eddy, position: Size, beat: Size) {
+  require position < eddy.floaters.size
+
+  spec floater = eddy.floaters[position]
+  claim 0 <= floater.start < eddy.circuit()
+  claim (eddy.knock_on(beat) == floater) == (beat % eddy.circuit() == floater.start)
+}
