@@ -1,10 +1,11 @@
 // How weight travels down through a jam to the riverbed.
+import ./eddy { Beats }
 
 pub type Kilograms = Int where it > 0
 
 // A jam lists its trunks from upstream to downstream, and a trunk's id is its place in that list.
 // `crosses` has the ids of the trunks that it touches.
-pub data Timber { weight: Kilograms, crosses: List<Int> = [] }
+pub data Timber { weight: Kilograms, beats: Beats = 1, crosses: List<Int> = [] }
 
 // A trunk that has nothing to lean on is aground, and a rock takes its load.
 pub data Bearing { load: Int, is_aground: Bool }

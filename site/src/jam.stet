@@ -1,0 +1,103 @@
+// The rules of the instrument: what each trunk bears and sings, and what freeing one does.
+import ./eddy { Eddy }
+import ./loads { Bearing, Timber, weigh }
+import ./scale { Note, note_for }
+
+// Loads and notes are never stored, so they can't fall out of step with the trunks.
+pub type Jam { pub readonly timbers: List<Timber>, pub readonly eddy: Eddy }
+  // The eddy holds only this jam's trunks, and none of them twice.
+  claim every floater in @eddy.floaters { 0 <= floater.trunk < @timbers.size }
+  claim every later in 0..@eddy.floaters.size {
+    every earlier in 0..later { @eddy.floaters[earlier].trunk != @eddy.floaters[later].trunk }
+  }
+
+pub fn Jam.new(take timbers: List<Timber>) -> Jam { Jam { timbers, eddy: Eddy() } }
+
+pub fn Jam.is_wedged(self, id: Int) -> Bool {
+  0 <= id < @timbers.size and not @eddy.trunks().has(id)
+}
+
+pub fn Jam.wedged(self) -> List<Int> {
+  claim every id: Int { result.has(id) == @is_wedged(id) }
+
+  List.filled_by(@timbers.size, id => id).filter(id => @is_wedged(id))
+}
+
+pub fn Jam.is_cleared(self) -> Bool { @wedged().is_empty() }
+
+pub fn Jam.bearings(self) -> List<Bearing> { weigh(@timbers, @eddy.trunks()) }
+
+pub fn Jam.load(self, id: Int) -> Int { @bearings()[id].load }
+
+pub fn Jam.note(self, id: Int) -> Note { note_for(@load(id)) }
+
+// Moves a trunk from the jam to the eddy. Returns false if it wasn't in the jam.
+pub fn Jam.free(edit self, id: Int) -> Bool {
+  // No trunk is ever stuck, and freeing one never lets another go.
+  claim result == old @is_wedged(id)
+  claim every other: Int { @is_wedged(other) == (other != id and old @is_wedged(other)) }
+  claim @timbers == old @timbers
+
+  // It joins the end of the tune with its last note, and the rest of the tune is untouched.
+  claim if result {
+    @eddy.trunks() == old @eddy.trunks() + [id]
+      and @eddy.floaters[..@eddy.floaters.size - 1] == old @eddy.floaters
+      and @eddy.floaters[@eddy.floaters.size - 1].note == old @note(id)
+  } else {
+    identical(self, old self)
+  }
+
+  if not @is_wedged(id) { return false }
+  note = @note(id)
+  @eddy.add(id, note, @timbers[id].beats)
+  true
+}
+
+// The jam as it stands once the trunks in `order` have been freed, one at a time.
+pub fn after_freeing(timbers: [Timber], order: [Int]) -> Jam {
+  claim result.timbers == timbers
+
+  // Any order that names every trunk clears any jam.
+  claim if every id in 0..timbers.size { order.has(id) } { result.is_cleared() }
+  claim if names_trunks_once(order, timbers.size) { result.eddy.trunks() == order }
+
+  var jam = Jam(timbers)
+  for id in order { _ = jam.free(id) }
+  jam
+}
+
+spec fn names_trunks_once(order: [Int], trunk_count: Int) -> Bool {
+  every at, id in order { 0 <= id < trunk_count and not order[..at].has(id) }
+}
+
+pub data Slide { trunk: Int, from: Note, to: Note }
+
+// The trunks that are still wedged in `after`, and have a new note there.
+pub fn slides(before: Jam, after: Jam) -> List<Slide> {
+  require before.timbers.size == after.timbers.size
+
+  // A note rises only if its load has grown, and falls only if its load has shrunk.
+  claim every slide in result {
+    after.is_wedged(slide.trunk)
+      and slide.to == after.note(slide.trunk)
+      and if slide.to.semitone > slide.from.semitone {
+        after.load(slide.trunk) > before.load(slide.trunk)
+      } else {
+        after.load(slide.trunk) < before.load(slide.trunk)
+      }
+  }
+
+  claim every id: Int {
+    if after.is_wedged(id) and after.note(id) != before.note(id) {
+      any slide in result { slide.trunk == id }
+    }
+  }
+
+  var found = List<Slide>()
+  for trunk in 0..after.timbers.size {
+    slide = Slide { trunk, from: before.note(trunk), to: after.note(trunk) }
+    if after.is_wedged(trunk) and slide.from != slide.to { found.push(slide) }
+  }
+
+  found
+}

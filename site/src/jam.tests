@@ -1,0 +1,30 @@
+// Trunk 0 lies across 1 and 2, which both lie across 3. Trunk 4 touches nothing.
+const diamond: List<Timber> = [
+  Timber { weight: 100, crosses: [1, 2] },
+  Timber { weight: 200, crosses: [0, 3], beats: 2 },
+  Timber { weight: 300, crosses: [0, 3], beats: 3 },
+  Timber { weight: 400, crosses: [1, 2] },
+  Timber { weight: 170 },
+]
+
+test "freeing a trunk retunes its neighbors, and no others" {
+  before = Jam(diamond)
+  expect before.wedged().map(id => before.note(id)) == [:a2, :e3, :g3, :g4, :c3]
+  expect slides(before, after_freeing(diamond, [1]))
+    == [Slide { trunk: 2, from: :g3, to: :a3 }, Slide { trunk: 3, from: :g4, to: :e4 }]
+}
+
+test "a trunk takes the note that it had last into the eddy" {
+  floaters = after_freeing(diamond, [1, 2, 3]).eddy.floaters
+  expect floaters.map(floater => floater.note) == [:e3, :a3, :a3]
+  expect floaters.map(floater => floater.start) == [0, 2, 5]
+}
+
+test "a trunk that has gone, or never was, can't be freed" {
+  expect after_freeing(diamond, [3, 3, -1, 5, 0]).eddy.trunks() == [3, 0]
+}
+
+test "a jam is cleared only when its last trunk has gone" {
+  expect not after_freeing(diamond, [3, 1, 4, 0]).is_cleared()
+  expect after_freeing(diamond, [3, 1, 4, 0, 2]).is_cleared()
+}
