@@ -1,0 +1,28 @@
+// Where things go on the paper, for a wide window and for a tall one. The jam's middle is at (0,
+// 0).
+import ./geometry { Line, Point }
+import ./tangle { Trunk }
+
+// `corner` and `size` give the part of the paper that's always in view. `stretch` fits the jam and
+// its banks to that, and doesn't change which trunks cross.
+pub data Stage { corner: Point, size: Point, stretch: Point }
+
+pub const wide = Stage {
+  corner: Point(-560.0, -310.0),
+  size: Point(1120.0, 920.0),
+  stretch: Point(1.0, 1.0),
+}
+
+pub const tall = Stage {
+  corner: Point(-320.0, -450.0),
+  size: Point(640.0, 1220.0),
+  stretch: Point(0.62, 1.1),
+}
+
+pub fn for_window(width: Int, height: Int) -> Stage {
+  if width * 5 < height * 4 { tall } else { wide }
+}
+
+pub fn Stage.line_of(self, trunk: Trunk) -> Line {
+  Line(trunk.line.from.stretched(@stretch), trunk.line.to.stretched(@stretch))
+}
