@@ -46,3 +46,5 @@ h1 {
   letter-spacing: 0.02em;
   white-space: nowrap;
 }
+
+.paper { fill: var(--paper) }

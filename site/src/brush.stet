@@ -9,7 +9,8 @@ pub data Stroke { wash: Text, hairs: Text, streaks: Text }
 // `bow` is how far the middle of the stroke bends away from its line.
 data Gesture { line: Line, girth: F64, bow: F64, tremor: F64 }
 
-pub fn paint(line: Line, girth: F64, bow: F64, edit rng: random.Rng) -> Stroke {
+pub fn paint(line: Line, girth: F64, bow: F64, seed: Int) -> Stroke {
+  var rng = random.new(seed)
   gesture = Gesture { line, girth, bow, tremor: tau * rng.float() }
   hair_count = (girth * 0.6).to_int_clamped(3, 14)
   var hairs = "", streaks = ""
@@ -21,7 +22,7 @@ pub fn paint(line: Line, girth: F64, bow: F64, edit rng: random.Rng) -> Stroke {
     }
   }
 
-  Stroke { wash: gesture.ribbon(-0.008, 0.93, 0.0, 1.08, edit rng), hairs, streaks }
+  Stroke { wash: gesture.ribbon(-0.006, 0.82, 0.0, 1.08, edit rng), hairs, streaks }
 }
 
 // A single thin mark that swells and tapers, such as a reed or a ripple.
@@ -44,9 +45,9 @@ fn Gesture.at(self, along: F64, across: F64) -> Point {
 // One hair's track, which is unbroken as far as `dries_at`, and then skips over the paper.
 fn Gesture.hair(self, across: F64, width: F64, dries_at: F64, edit rng: random.Rng) -> Text {
   tip = mix(0.96, 1.02, rng.float())
-  var path = "", from = 0.07 * across * across + 0.02 * across - 0.006 * rng.float(), to = dries_at
+  var path = "", from = 0.05 * across * across + 0.02 * across - 0.006 * rng.float(), to = dries_at
   while from < tip {
-    path.add(@ribbon(from, min(to, tip), across, width * mix(1.0, 0.55, from), edit rng))
+    path.add(@ribbon(from, min(to, tip), across, width * mix(0.9, 0.45, from), edit rng))
     from = to + mix(-0.03, 0.035, rng.float())
     to = from + mix(0.08, 0.32, rng.float())
   }

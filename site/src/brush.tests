@@ -5,9 +5,8 @@ fn points_of(path: Str) -> List<Point> {
 }
 
 test "the ink runs the length of its line, and stays close to it" (seed: u32) {
-  var rng = random.new(seed)
   line = Line(Point(10.0, 20.0), Point(210.0, 120.0))
-  stroke = paint(line, 20.0, 3.0, edit rng)
+  stroke = paint(line, 20.0, 3.0, seed)
   points = points_of(stroke.wash + stroke.hairs + stroke.streaks)
   expect points.all(point => line.distance_to(point) < 17.0)
   expect points.any(point => point.distance_to(line.from) < 10.0)

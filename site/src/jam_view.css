@@ -14,3 +14,6 @@
 @media (hover: none) {
   .letter { display: none }
 }
+
+.snag { opacity: 0; transition: opacity 1.5s }
+.snag.bearing { opacity: 1 }

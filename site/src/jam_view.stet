@@ -1,11 +1,12 @@
 // Draws the trunks that are still wedged.
-import random
 import ./brush
-import ./ink { Ink }
+import ./ink { Ink, Rock }
+import ./geometry { Point }
 import ./river
 import ./scale { darkness, note_for }
 
 pub view JamView() {
+  for id in 0..river.trunks.size { <Snag id={id}/> }
   for id in river.log_jam.wedged() { <WedgedTrunk id={id}/> }
   for id in river.log_jam.wedged() { <Letter id={id}/> }
 }
@@ -13,7 +14,7 @@ pub view JamView() {
 view WedgedTrunk(id: Int) {
   live trunk = river.trunks[id]
   live load = river.log_jam.load(id)
-  live stroke = paint_trunk(id)
+  live stroke = brush.paint(river.layout.line_of(@trunk), @trunk.girth, 3.0, river.seed + id)
 
   <g
     class="trunk"
@@ -26,10 +27,18 @@ view WedgedTrunk(id: Int) {
   </g>
 }
 
-fn paint_trunk(id: Int) -> brush.Stroke {
-  var rng = random.stream(river.seed, id)
-  trunk = river.trunks[id]
-  brush.paint(river.layout.line_of(trunk), trunk.girth, 3.0, edit rng)
+// The rock that a trunk has run aground on, which shows only while it has a load to bear.
+view Snag(id: Int) {
+  live is_bearing = river.log_jam.is_wedged(id) and river.log_jam.bearings()[id].is_aground
+
+  <g class="snag" class.bearing={@is_bearing}>
+    <Rock
+      foot={river.layout.line_of(river.trunks[id]).at(0.5) + Point(0.0, 30.0)}
+      width={50.0}
+      height={26.0}
+      seed={id}
+    />
+  </g>
 }
 
 view Letter(id: Int) {

@@ -1,5 +1,6 @@
 // Piles up a jam from a seed. Trunks arrive one at a time, and each lodges across those that came
 // before it. The middle of the jam is at (0, 0).
+import math { pi }
 import random
 import ./eddy { Beats }
 import ./geometry { Line, Point, line_through, mix }
@@ -7,7 +8,7 @@ import ./loads { Timber }
 
 // The trunks lie in the narrows as their letters do on a keyboard. Upstream comes first.
 const rows: List<Text> = ["qwertyu", "asdfgh", "zxcvb"]
-const spacing = Point(104.0, 108.0)
+const spacing = Point(104.0, 92.0)
 
 // There are seven short trunks, eight middling and three long, which fill the eddy exactly.
 const lengths: List<Beats> = [1, 1, 1, 1, 1, 1, 1, 2, 2, 2, 2, 2, 2, 2, 2, 3, 3, 3]
@@ -25,8 +26,8 @@ pub fn pile_up(seed: Int) -> List<Trunk> {
     for column in rng.sample(List.filled_by(letters.size, i => i), letters.size) {
       berth = Point(F64(column) - F64(letters.size - 1) / 2.0, F64(row - 1)).stretched(spacing)
       beats = sizes[trunks.size]
-      line = lodge(berth, 125.0 + 60.0 * F64(beats), trunks.map(trunk => trunk.line), edit rng)
-      girth = mix(16.0, 24.0, rng.float())
+      line = lodge(berth, 175.0 + 60.0 * F64(beats), trunks.map(trunk => trunk.line), edit rng)
+      girth = mix(15.0, 25.0, rng.float())
       trunks.insert(0, Trunk { letter: "{Char(letters[column])}", line, girth, beats })
     }
   }
@@ -40,7 +41,7 @@ pub fn pile_up(seed: Int) -> List<Trunk> {
 pub fn timbers(trunks: [Trunk]) -> List<Timber> {
   ids = List.filled_by(trunks.size, id => id)
   trunks.map(trunk => Timber {
-    weight: (trunk.line.length() * trunk.girth * trunk.girth / 420.0).to_int_clamped(1),
+    weight: (trunk.line.length() * trunk.girth * trunk.girth / 525.0).to_int_clamped(1),
     beats: trunk.beats,
     crosses: ids.filter(id => trunk.line.crossing(trunks[id].line) is not none),
   })
@@ -51,20 +52,24 @@ fn lodge(berth: Point, length: F64, lodged: [Line], edit rng: random.Rng) -> Lin
   var tries = List<Line>()
   for _ in 0..tries_for_each_trunk {
     middle = berth + Point(mix(-24.0, 24.0, rng.float()), mix(-36.0, 36.0, rng.float()))
-    tries.push(line_through(middle, mix(-0.72, 0.72, rng.float()), length))
+    butt_side = if rng.chance(0.5) { 0.0 } else { pi }
+    tries.push(line_through(middle, butt_side + mix(-0.62, 0.62, rng.float()), length))
   }
 
   tries.max_by(line => fitness(line, lodged)) else panic("there was at least one try")
 }
 
-// A trunk lies well if it crosses two or three others, and doesn't hide any or only graze one.
+// A trunk lies well if it crosses two others, reaches the row below, and doesn't hide any or only
+// graze one.
 fn fitness(line: Line, lodged: [Line]) -> Int {
-  crossed = lodged.filter(other => line.crossing(other) is not none)
+  crossed = lodged.filter(other => without_tips(line).crossing(without_tips(other)) is not none)
   reaches_downstream = crossed.any(other => other.at(0.5).y > line.at(0.5).y + spacing.y / 2.0)
-  grazed = lodged.count(other => line.crossing(other) is none and crowding(line, other) > 0)
+  grazed = lodged.count(other => not crossed.has(other) and crowding(line, other) > 0)
   hidden = lodged.sum(other => max(crowding(line, other) - 3, 0))
   3 * min(crossed.size, 2) + (if reaches_downstream { 4 } else { 0 }) - 2 * grazed - 2 * hidden
 }
+
+fn without_tips(line: Line) -> Line { Line(line.at(0.07), line.at(0.93)) }
 
 // How many of thirteen points along a line are close to another line.
 fn crowding(line: Line, other: Line) -> Int {

@@ -24,5 +24,5 @@ test "trunks touch where they're drawn crossing, and weigh by their size" {
   ]
   found = timbers(lines.map(line => Trunk { letter: "q", line, girth: 20.0, beats: 2 }))
   expect found.map(timber => timber.crosses) == [[1], [0, 2], [1]]
-  expect found.map(timber => Int(timber.weight)) == [200, 100, 400]
+  expect found.map(timber => Int(timber.weight)) == [160, 80, 320]
 }

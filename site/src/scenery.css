@@ -1,0 +1,23 @@
+/* Its filters are slow, so this keeps the browser from painting it again when a trunk moves. */
+.scenery { will-change: transform }
+
+.mist {
+  position: absolute;
+  inset: 0 -20%;
+  background:
+    radial-gradient(24% 6% at 24% 19%, var(--paper), transparent),
+    radial-gradient(26% 5% at 66% 12%, var(--paper), transparent),
+    radial-gradient(18% 9% at 84% 44%, var(--paper), transparent),
+    radial-gradient(18% 9% at 14% 47%, var(--paper), transparent);
+  opacity: 0.85;
+  animation: drift 26s ease-in-out infinite alternate;
+}
+
+@keyframes drift {
+  from { translate: -5% 0 }
+  to { translate: 5% 0 }
+}
+
+@media (prefers-reduced-motion: reduce) {
+  .mist { animation: none }
+}
