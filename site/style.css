@@ -21,13 +21,24 @@ main {
   color: var(--ink);
 }
 
-main > svg {
+.scenery, .river, .river > svg {
   position: absolute;
   inset: 0;
   width: 100%;
   height: 100%;
   fill: var(--ink);
 }
+
+.river {
+  touch-action: none;
+  user-select: none;
+  -webkit-user-select: none;
+  -webkit-tap-highlight-color: transparent;
+}
+
+.river > svg { outline: none }
+.river > svg * { pointer-events: none }
+.river.over-trunk { cursor: pointer }
 
 main > header {
   position: absolute;

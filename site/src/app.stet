@@ -1,14 +1,30 @@
+import ./chime_view { Chimes }
+import ./chimes
+import ./hands
 import ./ink { Layer }
 import ./jam_view { JamView }
 import ./river
 import ./scenery { Scenery }
+import ./speaker { Speaker, WebAudio }
+
+with Speaker = WebAudio {}
 
 view Page() {
-  <main class="light">
+  <main class="light" on.keydown={hands.key_down(event)} on.pointerup={chimes.wake()}>
     <Scenery stage={river.layout}/>
-    <Layer stage={river.layout} class="river" role="application" aria-label="The river">
-      <JamView/>
-    </Layer>
+    <div
+      class="river"
+      class.over-trunk={hands.is_over_trunk}
+      on.pointerdown={hands.pointer_down(event)}
+      on.pointermove={hands.pointer_move(event)}
+      on.pointerleave={hands.pointer_gone(event)}
+      on.pointercancel={hands.pointer_gone(event)}
+    >
+      <Layer stage={river.layout} role="application" aria-label="The river" tabindex="0">
+        <JamView/>
+        <Chimes/>
+      </Layer>
+    </div>
     <header><h1>"The Log Jam Harp"</h1></header>
   </main>
 }

@@ -1,9 +1,10 @@
 // Draws the trunks that are still wedged.
 import ./brush
+import ./chimes
 import ./ink { Ink, Rock }
 import ./geometry { Point }
 import ./river
-import ./scale { darkness, note_for }
+import ./scale { darkness }
 
 pub view JamView() {
   for id in 0..river.trunks.size { <Snag id={id}/> }
@@ -14,16 +15,18 @@ pub view JamView() {
 view WedgedTrunk(id: Int) {
   live trunk = river.trunks[id]
   live load = river.log_jam.load(id)
-  live stroke = brush.paint(river.layout.line_of(@trunk), @trunk.girth, 3.0, river.seed + id)
+  live stroke = brush.paint(river.line_of(id), @trunk.girth, 3.0, river.seed + id)
+  live chime = chimes.sounding.last_where(chime => chime.trunk == id)?.id
 
   <g
     class="trunk"
     data-letter={@trunk.letter}
     role="img"
-    aria-label="{@trunk.letter.upper_ascii()} bears {@load.with_commas()} kg and sings {note_for(@load).label}"
+    aria-label={river.describe(id)}
     opacity={F64(darkness(@load)) / 100.0}
   >
-    <Ink stroke={@stroke}/>
+    // A new key starts the shiver again.
+    <g key={@chime else 0} class.ringing={@chime is not none}><Ink stroke={@stroke}/></g>
   </g>
 }
 
@@ -32,21 +35,15 @@ view Snag(id: Int) {
   live is_bearing = river.log_jam.is_wedged(id) and river.log_jam.bearings()[id].is_aground
 
   <g class="snag" class.bearing={@is_bearing}>
-    <Rock
-      foot={river.layout.line_of(river.trunks[id]).at(0.5) + Point(0.0, 30.0)}
-      width={50.0}
-      height={26.0}
-      seed={id}
-    />
+    <Rock foot={river.line_of(id).at(0.5) + Point(0.0, 30.0)} width={50.0} height={26.0} seed={id}/>
   </g>
 }
 
 view Letter(id: Int) {
-  trunk = river.trunks[id]
-  place = river.layout.line_of(trunk).at(trunk.grip)
+  place = river.grip_of(id)
 
   <g class="letter" transform="translate({place.x} {place.y})" aria-hidden="true">
     <circle r="9.5"/>
-    <text>{trunk.letter.upper_ascii()}</text>
+    <text>{river.name_of(id)}</text>
   </g>
 }

@@ -1,12 +1,38 @@
-// The state of the page, and all that can happen to it.
+// The jam that's on the page.
+import router
+import ./chimes
+import ./geometry { Line, Point }
 import ./jam { Jam }
+import ./reach { Target }
+import ./speaker { Sound }
 import ./stage
 import ./tangle
 
-pub var seed = 5
+const first_seed = 5
+
+pub live seed = router.query("jam")?.to_int() else first_seed
 pub live trunks = tangle.pile_up(@seed)
-pub var log_jam = Jam(tangle.timbers(tangle.pile_up(5)))
+pub live log_jam = Jam(tangle.timbers(@trunks))
+pub live targets = @log_jam.wedged().map(trunk => Target { trunk, line: line_of(trunk) })
+
+pub var last_rung: Int? = none
 pub var layout = layout_for_window()
+
+pub fn line_of(trunk: Int) -> Line { @layout.line_of(@trunks[trunk]) }
+pub fn grip_of(trunk: Int) -> Point { line_of(trunk).at(@trunks[trunk].grip) }
+pub fn name_of(trunk: Int) -> Text { @trunks[trunk].letter.upper_ascii() }
+
+pub fn describe(trunk: Int) -> Text {
+  load = @log_jam.load(trunk).with_commas()
+  "Trunk {name_of(trunk)} bears {load} kg and sings {@log_jam.note(trunk).label}"
+}
+
+pub fn ring(trunk: Int, near: Point? = none, strength: F64 = 1.0, delay: F64 = 0.0) {
+  if not @log_jam.is_wedged(trunk) { return }
+  place = line_of(trunk).nearest_to(near else grip_of(trunk))
+  chimes.strike(trunk, place, Sound { voice: :ring, note: @log_jam.note(trunk), strength, delay })
+  @last_rung = trunk
+}
 
 fn layout_for_window() -> stage.Stage {
   (width, height) = Window.size()

@@ -26,3 +26,9 @@ pub fn for_window(width: Int, height: Int) -> Stage {
 pub fn Stage.line_of(self, trunk: Trunk) -> Line {
   Line(trunk.line.from.stretched(@stretch), trunk.line.to.stretched(@stretch))
 }
+
+// The point of the paper that's under a pixel, when the stage is centered in a window and fills it.
+pub fn Stage.on_paper(self, pixel: Point, window: Point) -> Point {
+  scale = min(window.x / @size.x, window.y / @size.y)
+  @corner + @size / 2.0 + (pixel - window / 2.0) / scale
+}

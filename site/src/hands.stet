@@ -1,0 +1,56 @@
+// Turns keys, pointers and fingers into playing.
+import ./chimes
+import ./geometry { Line, Point }
+import ./reach
+import ./river
+
+// Where each pointer last was on the paper.
+var pointers = Map<Int, Point>()
+
+pub live is_over_trunk =
+  @pointers.any((_, point) => reach.pressed(river.targets, point) is not none)
+
+fn place_of(event: PointerEvent) -> Point {
+  river.layout.on_paper(Point(event.x, event.y), Point(event.width, event.height))
+}
+
+pub fn pointer_down(event: PointerEvent) {
+  if event.button != 0 { return }
+
+  // To a browser, a finger hasn't allowed sound until it's lifted.
+  if not event.touch { chimes.wake() }
+  place = place_of(event)
+  @pointers[event.id] = place
+  trunk = reach.pressed(river.targets, place) else return
+  river.ring(trunk, near: place)
+}
+
+pub fn pointer_move(event: PointerEvent) {
+  place = place_of(event)
+  move = Line(@pointers.get(event.id) else place, place)
+  @pointers[event.id] = place
+
+  // A quicker stroke is a louder one.
+  strength = min(0.5 + move.length() / 80.0, 1.0)
+  for order, trunk in reach.brushed(river.targets, move) {
+    river.ring(trunk, near: place, strength: strength, delay: 0.015 * F64(order))
+  }
+}
+
+pub fn pointer_gone(event: PointerEvent) { _ = @pointers.swap_remove(event.id) }
+
+pub fn key_down(event: KeyEvent) {
+  if event.ctrl or event.meta or event.alt or event.repeat { return }
+  trunk = river.trunks.find_where(trunk => trunk.letter == letter_of(event)) else return
+  chimes.wake()
+  river.ring(trunk)
+}
+
+// On a keyboard without Latin letters, this goes by where the key is.
+fn letter_of(event: KeyEvent) -> Text {
+  (if event.key.size == 1 {
+    event.key
+  } else {
+    event.code.strip_prefix("Key") else ""
+  }).lower_ascii()
+}

@@ -1,0 +1,49 @@
+import test_tabs { css, open_tab, wait }
+import ./helpers { Listener, heard, letter_place, point_at, water }
+import ./speaker { Speaker }
+import ./stage
+
+with test_tabs, Speaker = Listener {}
+
+test "keys ring their trunks, and each note's name shows for a moment" {
+  tab = open_tab("/")
+  for key in ["r", "shift+t", "c"] { tab.press(key) }
+  expect heard(:ring) == ["A2", "A4", "E5"]
+  expect tab.texts(css(".chime")) == ["A2", "A4", "E5"]
+  wait(2s)
+  expect tab.count(css(".chime")) == 0
+}
+
+test "shortcuts, other keys and repeats ring nothing" {
+  tab = open_tab("/")
+  for key in ["ctrl+c", "p", "enter"] { tab.press(key) }
+  tab.key_down("w")
+  tab.key_repeat("w")
+  expect heard(:ring) == ["C3"]
+}
+
+test "one sweep of the pointer rings each trunk that it crosses, in order" {
+  tab = open_tab("/")
+  point_at(tab, Point(-200.0, -230.0))
+  tab.pointer_down()
+  tab.pointer_up()
+  expect heard(:ring).is_empty()
+  point_at(tab, Point(290.0, -230.0))
+
+  // This passes over Y, U and H.
+  point_at(tab, Point(290.0, 120.0))
+  expect heard(:ring) == ["A3", "E3", "C3"]
+}
+
+test "two fingers ring two trunks on a phone" {
+  tab = open_tab("/")
+  tab.resize(390, 800)
+  tab.finger_down(water(), 0.0, 300.0)
+  tab.finger_up()
+  for finger, letter in ["w", "z"] {
+    place = letter_place(letter, layout: stage.tall)
+    tab.finger_down(water(), place.x, place.y, finger: finger + 1)
+  }
+
+  expect heard(:ring) == ["C3", "G4"]
+}

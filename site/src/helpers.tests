@@ -1,0 +1,36 @@
+// Helpers for the tests that open the page.
+import test_tabs { BrowserTab, css }
+import ./geometry { Point }
+import ./speaker { Sound, Speaker }
+import ./stage { Stage }
+import ./tangle
+import ./timbre { Voice }
+
+pub data Listener {}
+
+pub Listener is Speaker {
+  fn wake(self) {}
+  fn play(self, _sound: Sound) {}
+}
+
+// The notes that have been played in a voice. A slide reads as "C4>E4".
+pub fn heard(voice: Voice) -> List<Text> {
+  sounds = Speaker.play.calls.map(call => call.args.sound).filter(sound => sound.voice == voice)
+  sounds.map(sound => if sound.from is some(from) {
+    "{from.label}>{sound.note.label}"
+  } else {
+    "{sound.note.label}"
+  })
+}
+
+pub fn water() -> Text { css(".river > svg") }
+
+// Where a letter is written on the first jam.
+pub fn letter_place(letter: Str, layout: Stage = stage.wide) -> Point {
+  trunk = tangle.pile_up(5).first_where(trunk => trunk.letter == letter) else panic("no such trunk")
+  layout.line_of(trunk).at(trunk.grip)
+}
+
+pub fn point_at(tab: BrowserTab, place: Point) { tab.point_at(water(), place.x, place.y) }
+
+pub fn trunk_named(letter: Str) -> Text { css(".trunk[data-letter={letter}]") }

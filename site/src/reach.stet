@@ -1,0 +1,26 @@
+// Finds the trunks that a pointer is on, or has just swept over.
+import ./geometry { Line, Point }
+
+// How far from the middle of a trunk a pointer may be to brush it, and to press it.
+const brushing_reach = 11.0
+const pressing_reach = 26.0
+
+pub data Target { trunk: Int, line: Line }
+
+pub fn pressed(targets: [Target], point: Point) -> Int? {
+  nearest = try targets.min_by(target => target.line.distance_to(point))
+  if nearest.line.distance_to(point) <= pressing_reach { nearest.trunk } else { none }
+}
+
+// The trunks that one move of the pointer came onto, in the order that it met them. A quick move
+// can jump clean over several.
+pub fn brushed(targets: [Target], move: Line) -> List<Int> {
+  met = targets.filter_map(target => (try meeting(target.line, move), target.trunk))
+  met.sorted_by(((along, _)) => along).map(((_, trunk)) => trunk)
+}
+
+fn meeting(trunk: Line, move: Line) -> F64? {
+  if trunk.distance_to(move.from) <= brushing_reach { return none }
+  if trunk.distance_to(move.to) <= brushing_reach { return 1.0 }
+  move.crossing(trunk)
+}

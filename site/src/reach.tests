@@ -1,0 +1,25 @@
+// Three level trunks, at heights of 0, 40 and 80.
+const rungs = List.filled_by(3, trunk => Target {
+  trunk,
+  line: Line(Point(0.0, 40.0 * F64(trunk)), Point(100.0, 40.0 * F64(trunk))),
+})
+
+fn sweep(from: F64, to: F64) -> List<Int> {
+  brushed(rungs, Line(Point(50.0, from), Point(50.0, to)))
+}
+
+test "a quick sweep meets every trunk, in order" {
+  expect sweep(-30.0, 120.0) == [0, 1, 2]
+  expect sweep(120.0, 5.0) == [2, 1, 0]
+}
+
+test "a pointer that trembles on a trunk doesn't ring it again" {
+  expect sweep(20.0, 35.0) == [1]
+  expect sweep(35.0, 45.0).is_empty() and sweep(45.0, 60.0).is_empty()
+}
+
+test "a press takes the nearest trunk, if any is near" {
+  expect pressed(rungs, Point(50.0, 22.0)) == 1
+  expect pressed(rungs, Point(50.0, 110.0)) is none
+  expect pressed([], Point(50.0, 0.0)) is none
+}
