@@ -1,8 +1,10 @@
 import ./chime_view { Chimes }
 import ./chimes
 import ./hands
+import ./holding
 import ./ink { Layer }
 import ./jam_view { JamView }
+import ./logger_view { LoggerView }
 import ./river
 import ./scenery { Scenery }
 import ./speaker { Speaker, WebAudio }
@@ -10,19 +12,27 @@ import ./speaker { Speaker, WebAudio }
 with Speaker = WebAudio {}
 
 view Page() {
-  <main class="light" on.keydown={hands.key_down(event)} on.pointerup={chimes.wake()}>
+  <main
+    class="light"
+    on.keydown={hands.key_down(event)}
+    on.keyup={hands.key_up(event)}
+    on.pointerup={chimes.wake()}
+  >
     <Scenery stage={river.layout}/>
     <div
       class="river"
       class.over-trunk={hands.is_over_trunk}
       on.pointerdown={hands.pointer_down(event)}
       on.pointermove={hands.pointer_move(event)}
+      on.pointerup={hands.pointer_up(event)}
+      on.contextmenu={event.prevent_default()}
       on.pointerleave={hands.pointer_gone(event)}
       on.pointercancel={hands.pointer_gone(event)}
     >
       <Layer stage={river.layout} role="application" aria-label="The river" tabindex="0">
         <JamView/>
         <Chimes/>
+        <LoggerView pose={holding.worker.pose()}/>
       </Layer>
     </div>
     <header><h1>"The Log Jam Harp"</h1></header>

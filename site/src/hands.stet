@@ -1,6 +1,7 @@
-// Turns keys, pointers and fingers into playing.
+// Turns keys, pointers and fingers into notes and holds.
 import ./chimes
 import ./geometry { Line, Point }
+import ./holding
 import ./reach
 import ./river
 
@@ -23,12 +24,16 @@ pub fn pointer_down(event: PointerEvent) {
   @pointers[event.id] = place
   trunk = reach.pressed(river.targets, place) else return
   river.ring(trunk, near: place)
+  holding.take_hold(:pointer(event.id), trunk)
 }
 
 pub fn pointer_move(event: PointerEvent) {
   place = place_of(event)
   move = Line(@pointers.get(event.id) else place, place)
   @pointers[event.id] = place
+  if holding.trunk_in(:pointer(event.id)) is some(held) {
+    if not reach.can_press(river.line_of(held), place) { pointer_up(event) }
+  }
 
   // A quicker stroke is a louder one.
   strength = min(0.5 + move.length() / 80.0, 1.0)
@@ -37,14 +42,24 @@ pub fn pointer_move(event: PointerEvent) {
   }
 }
 
-pub fn pointer_gone(event: PointerEvent) { _ = @pointers.swap_remove(event.id) }
+pub fn pointer_up(event: PointerEvent) { holding.let_go(:pointer(event.id)) }
+
+pub fn pointer_gone(event: PointerEvent) {
+  pointer_up(event)
+  _ = @pointers.swap_remove(event.id)
+}
 
 pub fn key_down(event: KeyEvent) {
+  // A Mac doesn't report the keys that are let go while Command is down.
+  if event.meta { holding.let_go_of_all() }
   if event.ctrl or event.meta or event.alt or event.repeat { return }
   trunk = river.trunks.find_where(trunk => trunk.letter == letter_of(event)) else return
   chimes.wake()
   river.ring(trunk)
+  holding.take_hold(:key(event.code), trunk)
 }
+
+pub fn key_up(event: KeyEvent) { holding.let_go(:key(event.code)) }
 
 // On a keyboard without Latin letters, this goes by where the key is.
 fn letter_of(event: KeyEvent) -> Text {

@@ -1,5 +1,5 @@
 // Helpers for the tests that open the page.
-import test_tabs { BrowserTab, css }
+import test_tabs { BrowserTab, css, wait }
 import ./geometry { Point }
 import ./speaker { Sound, Speaker }
 import ./stage { Stage }
@@ -34,3 +34,10 @@ pub fn letter_place(letter: Str, layout: Stage = stage.wide) -> Point {
 pub fn point_at(tab: BrowserTab, place: Point) { tab.point_at(water(), place.x, place.y) }
 
 pub fn trunk_named(letter: Str) -> Text { css(".trunk[data-letter={letter}]") }
+
+// Holds a key for long enough to free any trunk.
+pub fn free(tab: BrowserTab, letter: Str) {
+  tab.key_down(letter)
+  wait(3500ms)
+  tab.key_up(letter)
+}

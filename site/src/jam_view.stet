@@ -3,6 +3,7 @@ import ./brush
 import ./chimes
 import ./ink { Ink, Rock }
 import ./geometry { Point }
+import ./holding
 import ./river
 import ./scale { darkness }
 
@@ -16,6 +17,13 @@ view WedgedTrunk(id: Int) {
   live trunk = river.trunks[id]
   live load = river.log_jam.load(id)
   live stroke = brush.paint(river.line_of(id), @trunk.girth, 3.0, river.seed + id)
+  live middle = river.line_of(id).at(0.5)
+  live tilt = if holding.worker.trunk == id {
+    3.0 * (holding.worker.pose().heave else 0.0)
+  } else {
+    0.0
+  }
+
   live chime = chimes.sounding.last_where(chime => chime.trunk == id)?.id
 
   <g
@@ -23,6 +31,7 @@ view WedgedTrunk(id: Int) {
     data-letter={@trunk.letter}
     role="img"
     aria-label={river.describe(id)}
+    transform="rotate({@tilt} {@middle.x} {@middle.y})"
     opacity={F64(darkness(@load)) / 100.0}
   >
     // A new key starts the shiver again.

@@ -9,8 +9,10 @@ pub data Target { trunk: Int, line: Line }
 
 pub fn pressed(targets: [Target], point: Point) -> Int? {
   nearest = try targets.min_by(target => target.line.distance_to(point))
-  if nearest.line.distance_to(point) <= pressing_reach { nearest.trunk } else { none }
+  if can_press(nearest.line, point) { nearest.trunk } else { none }
 }
+
+pub fn can_press(trunk: Line, point: Point) -> Bool { trunk.distance_to(point) <= pressing_reach }
 
 // The trunks that one move of the pointer came onto, in the order that it met them. A quick move
 // can jump clean over several.

@@ -1,18 +1,18 @@
 // The jam that's on the page.
 import router
+import ./address
 import ./chimes
 import ./geometry { Line, Point }
-import ./jam { Jam }
+import ./jam
 import ./reach { Target }
 import ./speaker { Sound }
 import ./stage
 import ./tangle
 
-const first_seed = 5
-
-pub live seed = router.query("jam")?.to_int() else first_seed
+pub live seed = address.read_seed(router.query("jam") else "")
 pub live trunks = tangle.pile_up(@seed)
-pub live log_jam = Jam(tangle.timbers(@trunks))
+live freed = address.read_order(router.query("freed") else "", @trunks)
+pub live log_jam = jam.after_freeing(tangle.timbers(@trunks), @freed)
 pub live targets = @log_jam.wedged().map(trunk => Target { trunk, line: line_of(trunk) })
 
 pub var last_rung: Int? = none
@@ -32,6 +32,20 @@ pub fn ring(trunk: Int, near: Point? = none, strength: F64 = 1.0, delay: F64 = 0
   place = line_of(trunk).nearest_to(near else grip_of(trunk))
   chimes.strike(trunk, place, Sound { voice: :ring, note: @log_jam.note(trunk), strength, delay })
   @last_rung = trunk
+}
+
+// Lets a trunk go. Those that it retunes slide to their new notes, one after another downstream.
+pub fn free(trunk: Int) {
+  var after = copy @log_jam
+  if not after.free(trunk) { return }
+  slides = jam.slides(@log_jam, after)
+  for order, slide in slides {
+    delay = 0.8 * F64(order) / F64(slides.size)
+    sound = Sound { voice: :ring, note: slide.to, from: slide.from, strength: 0.6, delay }
+    chimes.strike(slide.trunk, grip_of(slide.trunk), sound)
+  }
+
+  router.replace("?jam={@seed}&freed={address.write_order(after.eddy.trunks(), @trunks)}")
 }
 
 fn layout_for_window() -> stage.Stage {

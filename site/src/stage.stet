@@ -32,3 +32,6 @@ pub fn Stage.on_paper(self, pixel: Point, window: Point) -> Point {
   scale = min(window.x / @size.x, window.y / @size.y)
   @corner + @size / 2.0 + (pixel - window / 2.0) / scale
 }
+
+// The top of the boulder at the end of the left bank.
+pub fn Stage.logger_home(self) -> Point { Point(-338.0, 100.0).stretched(@stretch) }

@@ -1,0 +1,90 @@
+import test_tabs { css, open_tab, wait }
+import ./geometry { Point }
+import ./helpers { Listener, free, heard, letter_place, point_at, trunk_named, water }
+import ./speaker { Speaker }
+
+with test_tabs, Speaker = Listener {}
+
+// U's 253 kg came down through Y, T, F, V and C. C is too heavy to notice.
+test "holding a key frees its trunk, and those that bore it slide down" {
+  tab = open_tab("/")
+  free(tab, "u")
+  expect tab.count(css(".trunk")) == 17 and tab.count(trunk_named("u")) == 0
+  expect heard(:ring) == ["E3", "A3>D3", "A4>E4", "C5>A4", "E5>D5"]
+  expect tab.name_of(trunk_named("y")) == "Trunk Y bears 204 kg and sings D3"
+  expect tab.name_of(trunk_named("z")) == "Trunk Z bears 1,082 kg and sings G4"
+
+  for key in ["u", "y"] { tab.press(key) }
+  expect heard(:ring)[5..] == ["D3"]
+}
+
+// R's 135 kg was shared by E and T, and now E takes it all.
+test "a trunk that takes over a load slides up, and one with no support runs aground" {
+  tab = open_tab("/")
+  expect tab.count(css(".snag.bearing")) == 1
+  free(tab, "t")
+  expect heard(:ring).has("G3>A3")
+  expect tab.name_of(trunk_named("e")) == "Trunk E bears 425 kg and sings A3"
+  expect tab.count(css(".snag.bearing")) == 3
+}
+
+test "a pointer that stays down frees one trunk, and no more" {
+  tab = open_tab("/")
+  tab.set_frame_rate(10)
+  point_at(tab, letter_place("c"))
+  tab.pointer_down()
+  wait(7s)
+  expect tab.address() == "/?jam=5&freed=c"
+}
+
+test "the logger ignores a tap, levers a held trunk, and goes home if it's let go" {
+  tab = open_tab("/")
+  home = tab.attribute(css(".logger"), "transform")
+  tab.key_down("u")
+  wait(250ms)
+  expect tab.attribute(css(".logger"), "transform") == home
+  wait(2s)
+  expect tab.count(css(".logger.levering")) == 1
+  tab.key_up("u")
+  wait(12s)
+  expect tab.attribute(css(".logger"), "transform") == home and tab.count(css(".trunk")) == 18
+}
+
+test "trunks that are held together go one at a time, in the order they were taken" {
+  tab = open_tab("/")
+  for key in ["u", "w", "z"] { tab.key_down(key) }
+  tab.key_up("w")
+  wait(3200ms)
+  expect tab.address() == "/?jam=5&freed=u"
+  wait(6s)
+  expect tab.address() == "/?jam=5&freed=uz"
+}
+
+test "a hold that's interrupted frees nothing" {
+  set_time_limit(120s)
+  tab = open_tab("/")
+  tab.set_frame_rate(10)
+  Point { x, y } = letter_place("u")
+  tab.finger_down(water(), x, y)
+  wait(2300ms)
+  expect tab.count(css(".logger.levering")) == 1
+  match each("lift", "slide off", "cancel", "leave") {
+    "lift" => tab.finger_up()
+    "slide off" => tab.finger_move(water(), x, 300.0)
+    "cancel" => tab.cancel_touch()
+    else => {
+      tab.hide()
+      tab.show()
+    }
+  }
+
+  wait(3s)
+  expect tab.count(css(".trunk")) == 18
+}
+
+test "a reload keeps what has been freed" {
+  tab = open_tab("/")
+  free(tab, "q")
+  tab.reload()
+  expect tab.count(css(".trunk")) == 17 and tab.count(trunk_named("q")) == 0
+}
