@@ -59,3 +59,12 @@ h1 {
 }
 
 .paper { fill: var(--paper) }
+
+main > footer {
+  position: absolute;
+  inset: auto 0 0;
+  padding: 0 0.75rem clamp(0.4rem, 2vmin, 1.2rem);
+  color: var(--soft-ink);
+  text-align: center;
+  pointer-events: none;
+}

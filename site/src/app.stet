@@ -1,5 +1,6 @@
 import ./chime_view { Chimes }
 import ./chimes
+import ./eddy_view { EddyView, Score }
 import ./hands
 import ./holding
 import ./ink { Layer }
@@ -30,11 +31,13 @@ view Page() {
       on.pointercancel={hands.pointer_gone(event)}
     >
       <Layer stage={river.layout} role="application" aria-label="The river" tabindex="0">
+        <EddyView/>
         <JamView/>
         <Chimes/>
         <LoggerView pose={holding.worker.pose()}/>
       </Layer>
     </div>
     <header><h1>"The Log Jam Harp"</h1></header>
+    <footer><Score/></footer>
   </main>
 }

@@ -6,7 +6,8 @@ pub view Chimes() {
   for chime in chimes.sounding {
     <g class="chime" transform="translate({chime.place.x} {chime.place.y})" aria-hidden="true">
       <ellipse rx="80" ry="32"/>
-      <text y="-18">{name_of(chime.sound)}</text>
+      // The score names the eddy's notes.
+      if chime.sound.voice == :ring { <text y="-18">{name_of(chime.sound)}</text> }
     </g>
   }
 }

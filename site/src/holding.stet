@@ -3,6 +3,7 @@ import ./frames { Frames }
 import ./logger { Logger }
 import ./reach { Target }
 import ./river
+import ./tune
 
 // A press that's shorter than this is only a note.
 const tap_seconds = 0.3
@@ -41,7 +42,10 @@ task work {
     seconds = frames.seconds_until(now)
     for edit hold in @holds { hold.seconds += seconds }
     loose = @worker.work(seconds, longest_held(), river.targets, river.layout.logger_home())
-    if loose is some(trunk) { river.free(trunk) }
+    if loose is some(trunk) {
+      tune.launch(trunk)
+      river.free(trunk)
+    }
   }
 }
 

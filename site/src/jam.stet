@@ -31,6 +31,12 @@ pub fn Jam.load(self, id: Int) -> Int { @bearings()[id].load }
 
 pub fn Jam.note(self, id: Int) -> Note { note_for(@load(id)) }
 
+// What a trunk bore just before it was freed.
+pub fn Jam.last_load(self, id: Int) -> Int {
+  order = @eddy.trunks()
+  after_freeing(@timbers, order[..order.find(id) else order.size]).load(id)
+}
+
 // Moves a trunk from the jam to the eddy. Returns false if it wasn't in the jam.
 pub fn Jam.free(edit self, id: Int) -> Bool {
   // No trunk is ever stuck, and freeing one never lets another go.

@@ -18,6 +18,7 @@ test "a trunk takes the note that it had last into the eddy" {
   floaters = after_freeing(diamond, [1, 2, 3]).eddy.floaters
   expect floaters.map(floater => floater.note) == [:e3, :a3, :a3]
   expect floaters.map(floater => floater.start) == [0, 2, 5]
+  expect after_freeing(diamond, [1, 2, 3]).last_load(2) == 400
 }
 
 test "a trunk that has gone, or never was, can't be freed" {

@@ -1,5 +1,4 @@
 // Draws the trunks that are still wedged.
-import ./brush
 import ./chimes
 import ./ink { Ink, Rock }
 import ./geometry { Point }
@@ -16,7 +15,7 @@ pub view JamView() {
 view WedgedTrunk(id: Int) {
   live trunk = river.trunks[id]
   live load = river.log_jam.load(id)
-  live stroke = brush.paint(river.line_of(id), @trunk.girth, 3.0, river.seed + id)
+  live stroke = river.stroke_of(id)
   live middle = river.line_of(id).at(0.5)
   live tilt = if holding.worker.trunk == id {
     3.0 * (holding.worker.pose().heave else 0.0)

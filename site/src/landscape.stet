@@ -117,3 +117,16 @@ pub fn ripples(middle: Point, width: F64, seed: Int) -> Text {
 
   path
 }
+
+// Lines of water that wind in toward (0, 0).
+pub fn swirl(radius: F64) -> Text {
+  var rng = random.new(2), path = ""
+  for line in 0..34 {
+    (out, start) = (radius * mix(0.12, 1.12, F64(line) / 33.0), 2.4 * F64(line))
+    sweep = mix(0.5, 1.2, rng.float())
+    chord = Line(toward(start) * out, toward(start + sweep) * (out * 0.93))
+    path.add(flick(chord, mix(0.3, 1.0, rng.float()), out * ((sweep / 2.0).cos() - 1.0), edit rng))
+  }
+
+  path
+}

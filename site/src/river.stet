@@ -1,6 +1,7 @@
 // The jam that's on the page.
 import router
 import ./address
+import ./brush
 import ./chimes
 import ./geometry { Line, Point }
 import ./jam
@@ -21,6 +22,10 @@ pub var layout = layout_for_window()
 pub fn line_of(trunk: Int) -> Line { @layout.line_of(@trunks[trunk]) }
 pub fn grip_of(trunk: Int) -> Point { line_of(trunk).at(@trunks[trunk].grip) }
 pub fn name_of(trunk: Int) -> Text { @trunks[trunk].letter.upper_ascii() }
+
+pub fn stroke_of(trunk: Int) -> brush.Stroke {
+  brush.paint(line_of(trunk), @trunks[trunk].girth, 3.0, @seed + trunk)
+}
 
 pub fn describe(trunk: Int) -> Text {
   load = @log_jam.load(trunk).with_commas()

@@ -5,18 +5,22 @@ import ./tangle { Trunk }
 
 // `corner` and `size` give the part of the paper that's always in view. `stretch` fits the jam and
 // its banks to that, and doesn't change which trunks cross.
-pub data Stage { corner: Point, size: Point, stretch: Point }
+pub data Stage { corner: Point, size: Point, stretch: Point, eddy_middle: Point, eddy_radii: Point }
 
 pub const wide = Stage {
   corner: Point(-560.0, -310.0),
   size: Point(1120.0, 920.0),
   stretch: Point(1.0, 1.0),
+  eddy_middle: Point(0.0, 372.0),
+  eddy_radii: Point(275.0, 118.0),
 }
 
 pub const tall = Stage {
   corner: Point(-320.0, -450.0),
   size: Point(640.0, 1220.0),
   stretch: Point(0.62, 1.1),
+  eddy_middle: Point(-10.0, 440.0),
+  eddy_radii: Point(240.0, 145.0),
 }
 
 pub fn for_window(width: Int, height: Int) -> Stage {

@@ -1,0 +1,73 @@
+// Draws the eddy, and the tune that it plays.
+import ./chimes
+import ./eddy { Floater }
+import ./geometry { Line, Point }
+import ./ink { Ink, Rock }
+import ./landscape
+import ./river
+import ./scale { darkness }
+import ./tune
+import ./whirl
+
+pub view EddyView() {
+  Point { x, y } = river.layout.eddy_middle
+  radii = river.layout.eddy_radii / 100.0
+
+  <g aria-hidden="true">
+    <g transform="translate({x} {y}) scale({radii.x} {radii.y})"><Swirl/></g>
+    <Rock
+      foot={whirl.in_eddy(river.layout, 0.0, 1.0) + Point(27.0, 14.0)}
+      width={56.0}
+      height={36.0}
+      seed={3}
+    />
+    for floater in river.log_jam.eddy.floaters { <FloatingTrunk floater={floater}/> }
+  </g>
+}
+
+view Swirl() {
+  live lines = landscape.swirl(100.0)
+  live degrees = 360.0 * tune.flow.beat / F64(river.log_jam.eddy.circuit())
+
+  <path d={@lines} opacity="0.2" transform="rotate({@degrees})"/>
+}
+
+view FloatingTrunk(floater: Floater) {
+  live stroke = river.stroke_of(floater.trunk)
+  live wedged = river.line_of(floater.trunk)
+  live line = whirl.line_of(river.layout, floater, @wedged, tune.flow, river.log_jam.eddy.circuit())
+
+  <g
+    class="floater"
+    data-letter={river.trunks[floater.trunk].letter}
+    opacity={F64(darkness(river.log_jam.last_load(floater.trunk))) / 100.0}
+    transform={moving(@wedged, @line)}
+  >
+    <Ink stroke={@stroke}/>
+  </g>
+}
+
+// The transform that carries a stroke from one line to another.
+fn moving(from: Line, to: Line) -> Text {
+  scale = to.length() / from.length()
+  "translate({to.from.x} {to.from.y}) rotate({to.angle().to_degrees()}) "
+    + "scale({scale} {0.5 + scale / 2.0}) "
+    + "rotate({-from.angle().to_degrees()}) translate({-from.from.x} {-from.from.y})"
+}
+
+// The tune, written out. A longer note takes more room, and a higher one sits higher.
+pub view Score() {
+  <ol class="score" aria-label="The eddy's tune">
+    for floater in river.log_jam.eddy.floaters {
+      <li
+        class.knocking={
+          chimes.sounding.last_where(chime => chime.sound.voice == :knock)?.trunk == floater.trunk
+        }
+        style.flex-basis="{1.0 + 0.8 * F64(floater.beats)}em"
+        style.padding-bottom="{0.09 * F64(Int(floater.note))}em"
+      >
+        {floater.note.label}
+      </li>
+    }
+  </ol>
+}

@@ -1,0 +1,28 @@
+// Turns the eddy, and plays its knocks.
+import ./chimes
+import ./current { Current }
+import ./frames { Frames }
+import ./river
+import ./speaker { Sound }
+import ./whirl
+
+pub var flow = Current()
+
+// Call this just before the trunk is freed.
+pub fn launch(trunk: Int) {
+  if river.log_jam.eddy.floaters.is_empty() { @flow = Current.for_first_trunk() }
+  @flow.launch(trunk)
+}
+
+task circle {
+  run while not river.log_jam.eddy.floaters.is_empty()
+
+  var frames = Frames()
+  loop {
+    now = await Window.next_frame()
+    for knock in @flow.advance(frames.seconds_until(now), river.log_jam.eddy) {
+      sound = Sound { voice: :knock, note: knock.floater.note, strength: 0.7, delay: knock.delay }
+      chimes.strike(knock.floater.trunk, whirl.in_eddy(river.layout, 0.0, 1.02), sound)
+    }
+  }
+}

@@ -1,0 +1,65 @@
+import test_tabs { BrowserTab, becomes_true, css, open_tab, wait }
+import ./geometry { Point }
+import ./helpers { Listener, free, heard }
+import ./speaker { Speaker }
+import ./tangle
+
+with test_tabs, Speaker = Listener {}
+
+const stone = Point(275.0, 372.0)
+
+// A floating trunk's transform begins "translate(X Y)", which is where its butt is.
+fn butt_of(tab: BrowserTab, letter: Str) -> Point {
+  transform =
+    tab.attribute(css(".floater[data-letter={letter}]"), "transform") else panic("no transform")
+  numbers =
+    transform.replace("(", " ").replace(")", " ").words().list().filter_map(word => word.to_float())
+  Point(numbers[0], numbers[1])
+}
+
+// Y sings A3 at first, but D3 once U has gone.
+test "the eddy knocks out each trunk's last note, in the order they were freed, on every circuit" {
+  tab = open_tab("/")
+  tab.set_frame_rate(10)
+  for letter in ["u", "y", "r"] { free(tab, letter) }
+  expect tab.texts(css(".score li")) == ["E3", "D3", "A2"]
+  expect heard(:knock) == ["E3"]
+  wait(16s)
+  expect heard(:knock)[1..] == ["E3", "D3", "A2", "E3", "D3", "A2"]
+}
+
+test "a freed trunk drifts without a jump from where it lay, and knocks as it meets the stone" {
+  tab = open_tab("/")
+  tab.key_down("u")
+  expect becomes_true(4s, () => tab.count(css(".floater")) == 1)
+  var place = copy tangle.pile_up(5)[2].line.from
+  while heard(:knock).is_empty() {
+    expect butt_of(tab, "u").distance_to(place) < 40.0
+    place = butt_of(tab, "u")
+    wait(50ms)
+  }
+
+  expect butt_of(tab, "u").distance_to(stone) < 12.0
+}
+
+test "a later trunk follows behind, and the score marks it when it knocks" {
+  tab = open_tab("/?freed=uy")
+  wait(800ms)
+  expect butt_of(tab, "y").distance_to(stone) < 12.0
+  expect butt_of(tab, "u").y > stone.y + 30.0
+  expect tab.texts(css(".knocking")) == ["D3"]
+}
+
+test "the whole jam can be cleared, which leaves only the tune" {
+  set_time_limit(120s)
+  tab = open_tab("/")
+  tab.set_frame_rate(10)
+  for letter in "cvxzbhfsagdteyquwr".chars { free(tab, "{letter}") }
+  expect tab.count(css(".trunk, .letter, .snag.bearing")) == 0 and tab.count(css(".floater")) == 18
+
+  // Each trunk rang its last note as it was taken hold of.
+  last_notes = heard(:ring).filter(note => not note.contains(">"))
+  expect tab.texts(css(".score li")) == last_notes
+  wait(20s)
+  expect heard(:knock).join(" ").contains(last_notes.join(" "))
+}
