@@ -51,6 +51,7 @@ main > header {
 }
 
 h1 {
+  position: relative;
   margin: 0;
   font-size: clamp(1.1rem, 3.6vmin, 2rem);
   font-weight: 400;

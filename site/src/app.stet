@@ -1,5 +1,6 @@
 import ./chime_view { Chimes }
 import ./chimes
+import ./controls { Ending, Hint, Reading, Toolbar }
 import ./eddy_view { EddyView, Score }
 import ./hands
 import ./holding
@@ -30,14 +31,18 @@ view Page() {
       on.pointerleave={hands.pointer_gone(event)}
       on.pointercancel={hands.pointer_gone(event)}
     >
-      <Layer stage={river.layout} role="application" aria-label="The river" tabindex="0">
+      <Layer stage={river.layout} id="river" role="application" aria-label="The river" tabindex="0">
         <EddyView/>
         <JamView/>
         <Chimes/>
         <LoggerView pose={holding.worker.pose()}/>
       </Layer>
     </div>
-    <header><h1>"The Log Jam Harp"</h1></header>
-    <footer><Score/></footer>
+    <header>
+      <div><h1>"The Log Jam Harp"</h1><Reading/></div>
+      <Toolbar/>
+    </header>
+    if river.log_jam.is_cleared() { <Ending/> }
+    <footer><Hint/><Score/></footer>
   </main>
 }

@@ -19,3 +19,22 @@ test "a trunk that bears more is darker and higher" {
   shades = ["u", "y", "t"].filter_map(letter => tab.attribute(trunk_named(letter), "opacity"))
   expect shades == ["0.41", "0.54", "0.86"]
 }
+
+test "the trunks, the score and the buttons all fit on a small phone, either way up" {
+  (width, height) = each((320, 640), (740, 360))
+  tab = open_tab(each("/", "/?freed=cvxzbhfsagdteyquwr"))
+  tab.resize(width, height)
+  tab.click("Turn the sound on")
+  for box in tab.bounding_boxes(css(".trunk, .score li, button, h1")) {
+    expect box.x >= 0.0 and box.x + box.width <= F64(width)
+    expect box.y >= 0.0 and box.y + box.height <= F64(height)
+  }
+}
+
+test "the page survives being used at random, with its real sound" {
+  set_time_limit(120s)
+  tab = open_tab("/?freed=tqc")
+  tab.set_frame_rate(4)
+  tab.press("w")
+  tab.run_random_steps(30)
+}

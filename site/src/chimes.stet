@@ -6,11 +6,17 @@ pub data Chime { key id: Int, trunk: Int, place: Point, sound: Sound }
 
 pub var sounding: List<Chime> = []
 pub var is_awake = false
+pub var is_muted = false
 var chime_count = 0
 
 pub fn wake() {
   Speaker.wake()
   @is_awake = true
+}
+
+pub fn toggle_mute() {
+  @is_muted = not @is_muted
+  Speaker.set_muted(@is_muted)
 }
 
 pub action strike(trunk: Int, place: Point, sound: Sound) {

@@ -10,6 +10,7 @@ pub data Listener {}
 
 pub Listener is Speaker {
   fn wake(self) {}
+  fn set_muted(self, _is_muted: Bool) {}
   fn play(self, _sound: Sound) {}
 }
 

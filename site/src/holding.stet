@@ -51,7 +51,7 @@ task work {
 
 // A hold mustn't pass to whichever trunk takes its place.
 task start_afresh {
-  restart on river.seed, river.layout
+  restart on river.visit, river.layout
 
   let_go_of_all()
   @worker = Logger(river.layout.logger_home())

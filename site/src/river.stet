@@ -14,9 +14,13 @@ pub live seed = address.read_seed(router.query("jam") else "")
 pub live trunks = tangle.pile_up(@seed)
 live freed = address.read_order(router.query("freed") else "", @trunks)
 pub live log_jam = jam.after_freeing(tangle.timbers(@trunks), @freed)
+pub live is_whole = @log_jam.eddy.floaters.is_empty()
 pub live targets = @log_jam.wedged().map(trunk => Target { trunk, line: line_of(trunk) })
 
-pub var last_rung: Int? = none
+// This changes whenever the page turns to another jam, or to the same one afresh.
+pub var visit = 0
+
+pub var last_touched: Int? = none
 pub var layout = layout_for_window()
 
 pub fn line_of(trunk: Int) -> Line { @layout.line_of(@trunks[trunk]) }
@@ -28,6 +32,10 @@ pub fn stroke_of(trunk: Int) -> brush.Stroke {
 }
 
 pub fn describe(trunk: Int) -> Text {
+  if @log_jam.eddy.floaters.first_where(floater => floater.trunk == trunk) is some(floater) {
+    return "Trunk {name_of(trunk)} is free, and knocks {floater.note.label}"
+  }
+
   load = @log_jam.load(trunk).with_commas()
   "Trunk {name_of(trunk)} bears {load} kg and sings {@log_jam.note(trunk).label}"
 }
@@ -36,7 +44,7 @@ pub fn ring(trunk: Int, near: Point? = none, strength: F64 = 1.0, delay: F64 = 0
   if not @log_jam.is_wedged(trunk) { return }
   place = line_of(trunk).nearest_to(near else grip_of(trunk))
   chimes.strike(trunk, place, Sound { voice: :ring, note: @log_jam.note(trunk), strength, delay })
-  @last_rung = trunk
+  @last_touched = trunk
 }
 
 // Lets a trunk go. Those that it retunes slide to their new notes, one after another downstream.
@@ -50,7 +58,30 @@ pub fn free(trunk: Int) {
     chimes.strike(slide.trunk, grip_of(slide.trunk), sound)
   }
 
+  @last_touched = trunk
   router.replace("?jam={@seed}&freed={address.write_order(after.eddy.trunks(), @trunks)}")
+}
+
+pub fn rebuild() { open(@seed) }
+
+pub fn find_another() { open((@seed + 1 + Random.below(99_999)) % 100_000) }
+
+// The browser's Back button returns to the jam that was left, with its tune.
+fn open(jam_seed: Int) {
+  router.push("?jam={jam_seed}")
+  begin_visit()
+}
+
+fn begin_visit() {
+  @visit += 1
+  @last_touched = none
+}
+
+task follow_history {
+  loop {
+    await Window.wait_for(["popstate"])
+    begin_visit()
+  }
 }
 
 fn layout_for_window() -> stage.Stage {

@@ -18,6 +18,7 @@ pub port Speaker {
   // A browser allows sound only after a click, a tap or a key, so call this on each of those.
   wake()
   play(sound: Sound)
+  set_muted(is_muted: Bool)
 }
 
 pub data WebAudio {}
@@ -25,9 +26,12 @@ pub data WebAudio {}
 pub WebAudio is Speaker {
   fn wake(self) { start() }
   fn play(self, sound: Sound) { schedule(sound) }
+  fn set_muted(self, is_muted: Bool) {
+    fade_to(if is_muted { 0.0 } else { 1.0 })
+  }
 }
 
-data Mixer { context: AudioContext, input: GainNode }
+data Mixer { context: AudioContext, input: GainNode, output: GainNode }
 
 var mixer: Mixer? = none
 var recordings = Map<(Voice, Note), AudioBuffer>()
@@ -51,6 +55,7 @@ fn new_mixer() -> Mixer {
     ),
   )
   echo_level = GainNode(context, gain: 0.4)
+  output = GainNode(context)
 
   // This keeps a sweep across the whole jam from clipping.
   limiter = DynamicsCompressorNode(context, threshold: -12, knee: 8, ratio: 14, attack: 0.002)
@@ -58,8 +63,9 @@ fn new_mixer() -> Mixer {
   input.connect(valley)
   valley.connect(echo_level)
   echo_level.connect(limiter)
-  limiter.connect(context.destination)
-  Mixer { context, input }
+  limiter.connect(output)
+  output.connect(context.destination)
+  Mixer { context, input, output }
 }
 
 fn buffer_of(channels: [List<F32>], rate: F64) -> AudioBuffer {
@@ -77,7 +83,7 @@ fn recording(voice: Voice, note: Note) -> AudioBuffer {
 }
 
 fn schedule(sound: Sound) {
-  Mixer { context, input } = @mixer else return
+  Mixer { context, input, .. } = @mixer else return
   bar = AudioBufferSourceNode(context, buffer: recording(sound.voice, sound.note))
   time = context.current_time + sound.delay
   if sound.from is some(from) {
@@ -92,4 +98,9 @@ fn schedule(sound: Sound) {
   level.connect(panner)
   panner.connect(input)
   bar.start(time)
+}
+
+fn fade_to(volume: F64) {
+  Mixer { context, output, .. } = @mixer else return
+  output.gain.set_target_at_time(volume, context.current_time, 0.03)
 }

@@ -10,12 +10,18 @@ pub var flow = Current()
 
 // Call this just before the trunk is freed.
 pub fn launch(trunk: Int) {
-  if river.log_jam.eddy.floaters.is_empty() { @flow = Current.for_first_trunk() }
+  if river.is_whole { @flow = Current.for_first_trunk() }
   @flow.launch(trunk)
 }
 
+task start_afresh {
+  restart on river.visit
+
+  @flow = Current()
+}
+
 task circle {
-  run while not river.log_jam.eddy.floaters.is_empty()
+  run while not river.is_whole
 
   var frames = Frames()
   loop {

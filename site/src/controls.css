@@ -1,0 +1,44 @@
+.tools { display: flex; background: var(--paper); box-shadow: 0 0 18px 14px var(--paper) }
+.tools button { border-radius: 50% }
+.tools, button { pointer-events: auto }
+
+.primary { margin-bottom: 0.4rem }
+
+.hint, .reading, .ending p { color: var(--soft-ink); font-style: italic }
+.hint { margin: 0.5em 0 0; font-size: clamp(0.85rem, 2.5vmin, 1.25rem) }
+
+.reading {
+  position: absolute;
+  margin: 0;
+  font-size: clamp(0.8rem, 2.1vmin, 1.1rem);
+  white-space: nowrap;
+  text-shadow: 0 0 4px var(--paper), 0 0 8px var(--paper), 0 0 12px var(--paper);
+}
+
+.ending {
+  position: absolute;
+  top: 31%;
+  left: 50%;
+  display: grid;
+  justify-items: center;
+  gap: clamp(0.25rem, 1.2vmin, 0.6rem);
+  text-align: center;
+  translate: -50% -50%;
+  animation: appear 3s;
+}
+
+.ending h2 { margin: 0; font-size: clamp(1.5rem, 6.5vmin, 3.5rem); font-weight: 400 }
+.ending p { margin: 0 0 0.5em }
+.ending button { width: 10em; background: var(--paper); border: 1px solid var(--soft-ink) }
+
+@keyframes appear {
+  from { opacity: 0 }
+}
+
+@media (hover: none) {
+  .keys { display: none }
+}
+
+@media (max-width: 26rem) {
+  .tools button { width: 10vw; min-width: 0 }
+}

@@ -1,0 +1,115 @@
+// The buttons and the words around the painting.
+import browser
+import icons { Icon }
+import widgets/dialog
+import widgets/toasts
+import widgets/tooltips
+import ./chimes
+import ./holding
+import ./river
+
+pub view Toolbar() {
+  var shows_help = false
+
+  <div class="tools">
+    if chimes.is_awake {
+      <Tool label={if chimes.is_muted { "Unmute" } else { "Mute" }} on.click={chimes.toggle_mute()}>
+        <Icon name={if chimes.is_muted { icons.volume_x } else { icons.volume_2 }}/>
+      </Tool>
+    }
+    <Tool label="Rebuild this jam" disabled={river.is_whole} on.click={rebuild()}>
+      <Icon name={icons.rotate_ccw}/>
+    </Tool>
+    <Tool label="New jam" on.click={river.find_another()}><Icon name={icons.shuffle}/></Tool>
+    <Tool label="Copy a link" on.click={copy_link()}><Icon name={icons.link}/></Tool>
+    <Tool
+      label="How to play"
+      on.click={
+        holding.let_go_of_all()
+        @shows_help = true
+      }
+    >
+      <Icon name={icons.info}/>
+    </Tool>
+    if @shows_help { <Help on.close={@shows_help = false}/> }
+    <tooltips.Tooltips/>
+    <toasts.ToastList/>
+  </div>
+}
+
+view Tool(label: Str, children: view(), ...button) {
+  <button class="ghost icon" aria-label={label} data-tip={label} ...>children()</button>
+}
+
+// The button is about to be disabled, and would swallow keys if it kept the focus.
+fn rebuild() {
+  river.rebuild()
+  Window.focus("river")
+}
+
+action copy_link() {
+  skip if running
+
+  if await Clipboard.write(window.location.href) {
+    toasts.show("Copied. The link opens this jam and its tune.")
+  } else {
+    toasts.show("This browser wouldn't copy it. The address bar has the same link.", kind: :error)
+  }
+}
+
+view Help(on.close) {
+  <dialog.Dialog aria-label="How to play" on.close={on.close()}>
+    <h2>"How to play"</h2>
+    <p>
+      <b>"Play. "</b>
+      "Brush over the trunks, or type their letters. Each passes its weight on to those that it "
+      "leans on, and the more a trunk bears, the darker it is and the higher it sings."
+    </p>
+    <p>
+      <b>"Retune. "</b>
+      "Hold a trunk, or its key, until the logger has levered it loose. The load shifts, and its "
+      "neighbors slide to new notes. Let go early and he leaves it be."
+    </p>
+    <p>
+      <b>"Compose. "</b>
+      "Freed trunks circle in the order that you freed them, and each knocks its last note on the "
+      "stone. A longer trunk takes more beats."
+    </p>
+    <footer><button class="primary" on.click={on.close()}>"Back to the river"</button></footer>
+  </dialog.Dialog>
+}
+
+// Says what to try next, until a trunk has been freed.
+pub view Hint() {
+  if not chimes.is_awake {
+    <button class="primary" on.click={chimes.wake()}>
+      <Icon name={icons.volume_2}/>"Turn the sound on"
+    </button>
+  }
+  if river.is_whole {
+    <p class="hint">
+      if holding.worker.trunk is none {
+        "Brush the trunks"
+        <span class="keys">" or type their letters"</span>
+        " to play. Hold one to free it."
+      } else {
+        "Keep holding, until the logger has levered it loose."
+      }
+    </p>
+  }
+}
+
+pub view Reading() {
+  <p class="reading" role="status">
+    if river.last_touched is some(trunk) { {river.describe(trunk)} }
+  </p>
+}
+
+pub view Ending() {
+  <section class="ending">
+    <h2>"Open water"</h2>
+    <p>"Only the tune remains."</p>
+    <button on.click={copy_link()}>"Copy a link to it"</button>
+    <button on.click={river.find_another()}>"Find another jam"</button>
+  </section>
+}

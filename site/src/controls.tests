@@ -1,0 +1,90 @@
+import test_tabs { css, open_tab, role, wait }
+import ./helpers { Listener, free, heard, trunk_named }
+import ./speaker { Speaker }
+
+with test_tabs, Speaker = Listener {}
+
+test "the hint and the reading follow what's done" {
+  tab = open_tab("/")
+  expect tab.has_text(css(".hint"), "Hold one to free it.")
+  tab.key_down("u")
+  wait(1s)
+  expect tab.has_text(css(".hint"), "Keep holding")
+  expect tab.texts(css(".reading")) == ["Trunk U bears 253 kg and sings E3"]
+  wait(3s)
+  expect tab.count(css(".hint")) == 0
+  expect tab.texts(css(".reading")) == ["Trunk U is free, and knocks E3"]
+}
+
+test "a friend who opens a copied link hears its tune, once the sound is on" {
+  tab = open_tab("/")
+  for letter in ["u", "y"] { free(tab, letter) }
+  tab.click("Copy a link")
+  expect (tab.copied() else "").ends_with("/?jam=5&freed=uy")
+  link = tab.address()
+  tab.close()
+
+  already = heard(:knock).size
+  friend = open_tab(link, browser: "friend")
+  wait(4s)
+  friend.click("Turn the sound on")
+  wait(8s)
+  expect heard(:knock)[already..] == ["E3", "D3"]
+}
+
+test "the sound can be muted and brought back" {
+  tab = open_tab("/")
+  for label in ["Turn the sound on", "Mute", "Unmute"] { tab.click(label) }
+  expect Speaker.set_muted.calls.map(call => call.args.is_muted) == [true, false]
+}
+
+test "starting again empties the eddy, and Back brings the tune back" {
+  tab = open_tab("/?freed=uy")
+  button = each("Rebuild this jam", "New jam")
+  tab.click(button)
+  wait(9s)
+  expect tab.count(css(".trunk")) == 18 and heard(:knock).is_empty()
+  is_same_jam = tab.name_of(trunk_named("t")) == "Trunk T bears 1,103 kg and sings A4"
+  expect is_same_jam == (button == "Rebuild this jam")
+  tab.back()
+  wait(7s)
+  expect heard(:knock) == ["E3", "D3"]
+}
+
+test "a hold doesn't carry over to the next jam" {
+  tab = open_tab("/?freed=q")
+  tab.key_down("u")
+  wait(2s)
+  tab.click(each("Rebuild this jam", "New jam"))
+  wait(5s)
+  expect tab.count(css(".trunk")) == 18
+}
+
+test "a hold doesn't carry over to the jam that Back returns to" {
+  tab = open_tab("/?freed=q")
+  tab.click("Rebuild this jam")
+  tab.key_down("u")
+  wait(2s)
+  tab.back()
+  wait(3s)
+  expect tab.address() == "/?freed=q"
+}
+
+test "the ending comes with the last trunk, and offers another jam" {
+  tab = open_tab("/?freed=cvxzbhfsagdteyquw")
+  tab.set_frame_rate(10)
+  expect tab.count(css(".ending")) == 0
+  free(tab, "r")
+  wait(5s)
+  tab.click("Find another jam")
+  expect tab.count(css(".trunk")) == 18 and tab.count(css(".ending, .floater")) == 0
+}
+
+test "keys don't play behind the help" {
+  tab = open_tab("/")
+  tab.click(role(:button, "How to play"))
+  tab.press("q")
+  tab.click("Back to the river")
+  tab.press("w")
+  expect heard(:ring) == ["C3"]
+}
