@@ -2,7 +2,7 @@
 import math { pi, tau }
 import random
 import ./brush { flick, polygon }
-import ./geometry { Line, Point, mix, toward }
+import ./geometry { Line, Point, line_through, mix, toward }
 
 // `body` takes a wash, `shade` a second one, and `marks` are in full ink.
 pub data Boulder { body: Text, shade: Text, marks: Text }
@@ -22,6 +22,7 @@ pub fn boulder(foot: Point, width: F64, height: F64, seed: Int) -> Boulder {
     marks.add(
       flick(Line(edge.at(-0.04), edge.at(1.1)), weight * mix(0.4, 1.3, rng.float()), -1.0, edit rng)
     )
+    marks.add(fray(edge, weight, edit rng))
     for _ in 0..3 {
       top = edge.at(rng.float())
       fall = Line(top, foot + Point((top.x - foot.x) * 0.75 - width * 0.1, 0.0))
@@ -37,6 +38,18 @@ pub fn boulder(foot: Point, width: F64, height: F64, seed: Int) -> Boulder {
   Boulder { body: polygon(corners + [foot + Point(0.0, height * 0.1)]), shade, marks }
 }
 
+// Small marks along an edge, where the ink has soaked into the paper.
+fn fray(edge: Line, weight: F64, edit rng: random.Rng) -> Text {
+  var path = ""
+  for _ in 0..(edge.length() / 9.0).to_int_clamped(0, 12) {
+    mark =
+      line_through(edge.at(rng.float()), edge.angle() + mix(-0.5, 0.5, rng.float()), weight * 3.0)
+    path.add(flick(mark, weight * 0.6, mix(-2.0, 2.0, rng.float()), edit rng))
+  }
+
+  path
+}
+
 fn dab(place: Point, size: F64, edit rng: random.Rng) -> Text {
   flick(Line(place - Point(size, 2.0), place + Point(size, -2.0)), size, 0.0, edit rng)
 }
@@ -45,9 +58,9 @@ fn dab(place: Point, size: F64, edit rng: random.Rng) -> Text {
 pub fn ridge(foot: Point, width: F64, height: F64, seed: Int) -> Text {
   var rng = random.new(seed)
   phase = tau * rng.float()
-  polygon(List.filled_by(61, step => {
-    t = F64(step) / 60.0
-    crags = 0.22 * (t * 17.0 + phase).sin() + 0.08 * (t * 43.0 - phase).sin() + 0.04 * rng.float()
+  polygon(List.filled_by(151, step => {
+    t = F64(step) / 150.0
+    crags = 0.22 * (t * 17.0 + phase).sin() + 0.08 * (t * 43.0 - phase).sin() + 0.025 * rng.float()
     foot + Point((t - 0.5) * width, -height * (t * pi).sin() * (0.75 + crags))
   }))
 }

@@ -1,4 +1,5 @@
-/* Its filters are slow, so this keeps the browser from painting it again when a trunk moves. */
+/* This keeps the browser from painting it again when a trunk moves. An SVG filter in it would
+   still be run for every frame, which is far too slow without a GPU. */
 .scenery { will-change: transform }
 
 .mist {

@@ -74,11 +74,6 @@ view Washes() {
       <stop offset="0" stop-opacity="0.42"/>
       <stop offset="0.92" stop-opacity="0"/>
     </linearGradient>
-    // This frays edges, as ink does when it soaks into paper.
-    <filter id="bleed">
-      <feTurbulence type="fractalNoise" baseFrequency="0.07" numOctaves="3"/>
-      <feDisplacementMap in="SourceGraphic" scale="6" xChannelSelector="R" yChannelSelector="G"/>
-    </filter>
     <radialGradient id="blot">
       <stop offset="0.2" stop-opacity="0.16"/>
       <stop offset="1" stop-opacity="0"/>
@@ -87,7 +82,7 @@ view Washes() {
 }
 
 view Mountains() {
-  <g fill="url(#fade)" filter="url(#bleed)">
+  <g fill="url(#fade)">
     for i, (x, y, width, height) in ridges key i {
       <path d={landscape.ridge(Point(x, y), width, height, i)} opacity={0.35 + 0.1 * F64(i)}/>
     }
@@ -126,11 +121,9 @@ view Banks() {
       fill="url(#blot)"
     />
   }
-  <g filter="url(#bleed)">
-    for i, (x, y, width, height) in boulders key i {
-      <Rock foot={Point(x, y)} width={width} height={height} seed={i}/>
-    }
-  </g>
+  for i, (x, y, width, height) in boulders key i {
+    <Rock foot={Point(x, y)} width={width} height={height} seed={i}/>
+  }
   for i, (x, y, height) in reed_beds key i {
     <path d={landscape.reeds(Point(x, y), height, i)} opacity="0.6"/>
     <path d={landscape.ripples(Point(x, y + 4.0), 90.0, i)} opacity="0.25"/>
