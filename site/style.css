@@ -69,3 +69,11 @@ main > footer {
   text-align: center;
   pointer-events: none;
 }
+
+/* A phone or a tablet has no keys to name, until one is pressed. A page test needs `visibility`
+   to tell that an SVG group is hidden. */
+@media (pointer: coarse) {
+  main:not(.has-typed) .for-keyboard { display: none; visibility: hidden }
+}
+
+dialog::backdrop { background: rgb(251 250 246 / 0.6) }

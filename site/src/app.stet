@@ -16,6 +16,7 @@ with Speaker = WebAudio {}
 view Page() {
   <main
     class="light"
+    class.has-typed={hands.has_typed}
     on.keydown={hands.key_down(event)}
     on.keyup={hands.key_up(event)}
     on.pointerup={chimes.wake()}

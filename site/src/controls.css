@@ -1,7 +1,8 @@
 .tools { display: flex; background: var(--paper); box-shadow: 0 0 18px 14px var(--paper) }
-.tools button { border-radius: 50% }
+.tools > button { border-radius: 50% }
 .tools, button { pointer-events: auto }
 
+.help p { margin: 0.7em 0 0; color: var(--ink) }
 .primary { margin-bottom: 0.4rem }
 
 .hint, .reading, .ending p { color: var(--soft-ink); font-style: italic }
@@ -35,10 +36,6 @@
   from { opacity: 0 }
 }
 
-@media (hover: none) {
-  .keys { display: none }
-}
-
 @media (max-width: 26rem) {
-  .tools button { width: 10vw; min-width: 0 }
+  .tools > button { width: 10vw; min-width: 0 }
 }

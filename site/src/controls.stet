@@ -58,7 +58,7 @@ action copy_link() {
 }
 
 view Help(on.close) {
-  <dialog.Dialog aria-label="How to play" on.close={on.close()}>
+  <dialog.Dialog class="help" aria-label="How to play" on.close={on.close()}>
     <h2>"How to play"</h2>
     <p>
       <b>"Play. "</b>
@@ -90,7 +90,7 @@ pub view Hint() {
     <p class="hint">
       if holding.worker.trunk is none {
         "Brush the trunks"
-        <span class="keys">" or type their letters"</span>
+        <span class="for-keyboard">" or type their letters"</span>
         " to play. Hold one to free it."
       } else {
         "Keep holding, until the logger has levered it loose."

@@ -8,6 +8,8 @@ import ./river
 // Where each pointer last was on the paper.
 var pointers = Map<Int, Point>()
 
+pub var has_typed = false
+
 pub live is_over_trunk =
   @pointers.any((_, point) => reach.pressed(river.targets, point) is not none)
 
@@ -54,6 +56,8 @@ pub fn key_down(event: KeyEvent) {
   if event.meta { holding.let_go_of_all() }
   if event.ctrl or event.meta or event.alt or event.repeat { return }
   trunk = river.trunks.find_where(trunk => trunk.letter == letter_of(event)) else return
+  event.prevent_default()
+  @has_typed = true
   chimes.wake()
   river.ring(trunk)
   holding.take_hold(:key(event.code), trunk)

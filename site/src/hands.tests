@@ -1,4 +1,4 @@
-import test_tabs { css, open_tab, wait }
+import test_tabs { css, open_blank_tab, open_tab, wait }
 import ./helpers { Listener, heard, letter_place, point_at, water }
 import ./speaker { Speaker }
 import ./stage
@@ -46,4 +46,13 @@ test "two fingers ring two trunks on a phone" {
   }
 
   expect heard(:ring) == ["C3", "G4"]
+}
+
+test "a tablet shows the letters only once it turns out to have a keyboard" {
+  tab = open_blank_tab()
+  tab.add_touch_screen()
+  tab.visit("/")
+  expect tab.texts(css(".letter")).is_empty()
+  tab.press("q")
+  expect tab.texts(css(".letter")).size == 18
 }

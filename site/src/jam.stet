@@ -31,6 +31,11 @@ pub fn Jam.load(self, id: Int) -> Int { @bearings()[id].load }
 
 pub fn Jam.note(self, id: Int) -> Note { note_for(@load(id)) }
 
+pub proof fn a_note_changes_only_with_its_load(before: Jam, after: Jam, id: Int) {
+  require before.is_wedged(id) and after.is_wedged(id)
+  claim if after.load(id) == before.load(id) { after.note(id) == before.note(id) }
+}
+
 // What a trunk bore just before it was freed.
 pub fn Jam.last_load(self, id: Int) -> Int {
   order = @eddy.trunks()
@@ -85,6 +90,7 @@ pub fn slides(before: Jam, after: Jam) -> List<Slide> {
   // A note rises only if its load has grown, and falls only if its load has shrunk.
   claim every slide in result {
     after.is_wedged(slide.trunk)
+      and slide.from == before.note(slide.trunk)
       and slide.to == after.note(slide.trunk)
       and if slide.to.semitone > slide.from.semitone {
         after.load(slide.trunk) > before.load(slide.trunk)

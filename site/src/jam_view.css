@@ -10,11 +10,6 @@
   dominant-baseline: central;
 }
 
-/* A phone has no keys to name. */
-@media (hover: none) {
-  .letter { display: none }
-}
-
 .snag { opacity: 0; transition: opacity 1.5s }
 .snag.bearing { opacity: 1 }
 

@@ -50,7 +50,7 @@ view Snag(id: Int) {
 view Letter(id: Int) {
   place = river.grip_of(id)
 
-  <g class="letter" transform="translate({place.x} {place.y})" aria-hidden="true">
+  <g class="letter for-keyboard" transform="translate({place.x} {place.y})" aria-hidden="true">
     <circle r="9.5"/>
     <text>{river.name_of(id)}</text>
   </g>

@@ -32,10 +32,6 @@ pub fn weigh(timbers: [Timber], freed: [Int]) -> List<Bearing> {
       if other < id or freed.has(other) { load == 0 } else { load >= timbers[other].weight }
     }
 
-    invariant every other, bearing in bearings {
-      if freed.has(other) { bearing.load == 0 } else { bearing.load >= timbers[other].weight }
-    }
-
     supports = timber.crosses.filter(other => id < other < timbers.size and not freed.has(other))
     borne = replace(edit pending[id], 0)
     bearings.push(Bearing { load: borne, is_aground: supports.is_empty() })
@@ -70,10 +66,6 @@ fn share_out(load: Int, supports: [Int], edit pending: List<Int>) {
   var left = load
   for done, support in supports {
     invariant pending.size == old pending.size and pending.sum() + left == old pending.sum() + load
-    invariant left >= 0 and (done < supports.size or left == 0)
-    invariant every id, before in old pending {
-      if supports.has(id) { pending[id] >= before } else { pending[id] == before }
-    }
 
     share = left / (supports.size - done)
     pending[support] += share

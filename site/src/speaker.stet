@@ -34,6 +34,7 @@ pub WebAudio is Speaker {
 data Mixer { context: AudioContext, input: GainNode, output: GainNode }
 
 var mixer: Mixer? = none
+var sounds_waiting = 0
 var recordings = Map<(Voice, Note), AudioBuffer>()
 
 action start() {
@@ -84,6 +85,12 @@ fn recording(voice: Voice, note: Note) -> AudioBuffer {
 
 fn schedule(sound: Sound) {
   Mixer { context, input, .. } = @mixer else return
+
+  // While the browser has the sound paused, notes pile up, and would all burst out together. The
+  // first few may wait, so that the press that wakes the sound is heard.
+  @sounds_waiting = if context.state == :running { 0 } else { @sounds_waiting + 1 }
+  if @sounds_waiting > 3 { return }
+
   bar = AudioBufferSourceNode(context, buffer: recording(sound.voice, sound.note))
   time = context.current_time + sound.delay
   if sound.from is some(from) {
