@@ -56,3 +56,18 @@ test "a tablet shows the letters only once it turns out to have a keyboard" {
   tab.press("q")
   expect tab.texts(css(".letter")).size == 18
 }
+
+test "a trunk sounds from its own side of the river" {
+  tab = open_tab("/")
+  for key in ["q", "u"] { tab.press(key) }
+  expect Speaker.play.calls.map(call => call.args.sound.pan.sign()) == [-1.0, 1.0]
+}
+
+test "each letter is written on the trunk that its key plays" {
+  tab = open_tab("/")
+  for letter in ["q", "g", "v"] {
+    Point { x, y } = letter_place(letter)
+    label = css(".letter", text: letter.upper_ascii())
+    expect tab.attribute(label, "transform") == "translate({x} {y})"
+  }
+}

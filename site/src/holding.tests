@@ -28,6 +28,13 @@ test "a trunk that takes over a load slides up, and one with no support runs agr
   expect tab.count(css(".snag.bearing")) == 3
 }
 
+test "arrows show which way each neighbor has slid" {
+  tab = open_tab("/")
+  free(tab, "t")
+  wait(300ms)
+  expect tab.texts(css(".chime")) == ["↑A3", "↓A3", "↓A4"]
+}
+
 test "a pointer that stays down frees one trunk, and no more" {
   tab = open_tab("/")
   tab.set_frame_rate(10)

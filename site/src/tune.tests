@@ -63,3 +63,16 @@ test "the whole jam can be cleared, which leaves only the tune" {
   wait(20s)
   expect heard(:knock).join(" ").contains(last_notes.join(" "))
 }
+
+test "a freed trunk keeps the shade that it had last" {
+  tab = open_tab("/?freed=uy")
+  expect tab.attribute(css(".floater[data-letter=u]"), "opacity") == "0.41"
+  expect tab.attribute(css(".floater[data-letter=y]"), "opacity") == "0.38"
+}
+
+// H is a short trunk that sings C3, and Y is a long one that sings A3.
+test "the score writes a higher note higher, and a longer one longer" {
+  tab = open_tab("/?freed=hy")
+  [h, y] = tab.bounding_boxes(css(".score li")) else panic("two trunks were freed")
+  expect y.y < h.y and y.width > 1.5 * h.width
+}
