@@ -76,3 +76,21 @@ test "the score writes a higher note higher, and a longer one longer" {
   [h, y] = tab.bounding_boxes(css(".score li")) else panic("two trunks were freed")
   expect y.y < h.y and y.width > 1.5 * h.width
 }
+
+// U, Y and R knock on beats 0, 2 and 5, so the tab is hidden a beat and a half before Y's turn.
+test "the eddy pauses while the tab is hidden, and goes on from where it was" {
+  tab = open_tab("/?freed=uyr")
+  tab.click("Turn the sound on")
+  wait(375ms)
+  place = butt_of(tab, "u")
+  tab.hide()
+  wait(each(3s, 1h))
+  expect heard(:knock) == ["E3"]
+
+  tab.show()
+  wait(20ms)
+  expect heard(:knock) == ["E3"]
+  expect butt_of(tab, "u").distance_to(place) < 40.0
+  wait(2s)
+  expect heard(:knock) == ["E3", "D3", "A2"]
+}
