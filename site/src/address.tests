@@ -1,7 +1,62 @@
+import test_tabs { open_tab, wait }
+import ./helpers { Listener, heard }
+import ./speaker { Speaker }
+
 expect read_seed("812") == 812
 expect read_seed(each("", "x", "-1", "9223372036854775807")) == 5
+
+test "a jam's number reads back as it was written" (seed: u32) {
+  expect read_seed("{seed}") == seed
+}
 
 test "an order reads back as it was written, without what's strange in it" {
   trunks = tangle.pile_up(3)
   expect write_order(read_order("zé1pqa", trunks), trunks) == "zqa"
+}
+
+// What these links played when the page was first published, with a word for each quarter of a
+// second. People have sent such links, so if one changes, mend the code and not this list.
+const sent_links: List<(Text, Text)> = [
+  (
+    "/?freed=cvxzbhfsagdteyquwr",
+    "E5 E5 - C5 - G4 - - C4 C3 C5 D4 E3 A3 D3 - - A4 - A3 - A3 - - A3 - E3 - C3 - A2 - E5",
+  ),
+  (
+    "/?jam=0&freed=qwertyuasdfghzxcvb",
+    "A2 C4 E3 - - A2 E3 - C4 - E3 A3 - A3 - - A2 E3 - - A3 - D3 C3 D3 - E4 - C3 - G3 - A2",
+  ),
+  (
+    "/?jam=99999&freed=bvcxzhgfdsauytrewq",
+    "E5 - - E3 - A4 - E3 C4 - G3 A4 - - G3 - - C5 E4 E4 - E3 - A2 - D4 A3 - D3 - A2 A2 E5",
+  ),
+  (
+    "/?jam=4294967295&freed=dxtgcaeybsvqhzrufw",
+    "C5 G3 - - G3 - - D5 - G3 - C3 - D3 C4 A3 E4 - A2 D4 - A3 - D3 G3 - C3 - C3 - - E3 C5",
+  ),
+  (
+    "/?jam=31416&freed=fcsx",
+    "C4 - - E4 - - E4 - A4 - - - - - - - - - - - - - - - - - - - - - - - C4",
+  ),
+]
+
+fn tune_of(link: Str) -> Text {
+  tab = open_tab(link)
+  tab.set_frame_rate(20)
+  tab.click("Turn the sound on")
+  wait(100ms)
+  var words = List<Text>()
+  for _ in 0..33 {
+    already = heard(:knock).size
+    wait(250ms)
+    knocks = heard(:knock)[already..].join("+")
+    words.push(if knocks.is_empty() { "-" } else { knocks })
+  }
+
+  words.join(" ")
+}
+
+test "a link that has been sent keeps its notes, its rhythm and its tempo"
+    with test_tabs, Speaker = Listener {} {
+  (link, tune) = each(sent_links)
+  expect tune_of(link) == tune
 }

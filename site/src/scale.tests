@@ -19,3 +19,11 @@ test "each note's label names its pitch" {
     expect note.label == "{letters[note.semitone % 12]}{note.semitone / 12 - 1}"
   }
 }
+
+// A link holds no notes, so moving a step by one kilogram would change tunes that have been sent.
+test "each step of the scale starts at the load that it always has" {
+  steps = List.filled_by(20_000, i => i + 1).filter(load => note_for(load) != note_for(load - 1))
+  expect steps == [160, 200, 250, 310, 380, 470, 580, 720, 890, 1100, 1400, 1800, 2300]
+  expect ([0] + steps).map(load => note_for(load).label).join(" ")
+    == "A2 C3 D3 E3 G3 A3 C4 D4 E4 G4 A4 C5 D5 E5"
+}

@@ -1,0 +1,2 @@
+#!/bin/sh
+exec ../slow/sent_jams.sh sample
