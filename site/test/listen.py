@@ -47,10 +47,10 @@ class Listening(unittest.TestCase):
 
     def test_a_slide_leaves_its_old_note_and_settles_on_its_new_one(self):
         # Each of these freeings retunes just one trunk.
-        for address, letter, old, new in [
-            ("/?jam=5", "v", "E5", "C5"),
-            ("/?jam=5&freed=u", "h", "C4", "E3"),
-            ("/?jam=11", "c", "C4", "G4"),
+        for address, letter, retuned, old, new in [
+            ("/?jam=5", "v", "c", "E5", "C5"),
+            ("/?jam=5&freed=u", "h", "b", "C4", "E3"),
+            ("/?jam=11", "c", "z", "C4", "G4"),
         ]:
             tab = Tab(self.browser, address)
             tab.key("keyDown", letter)
@@ -60,13 +60,20 @@ class Listening(unittest.TestCase):
                 if letter not in tab.notes():
                     break
 
-            tab.wait(1.6)
+            tab.wait(1.96)
+            tab.press(retuned)
+            tab.wait(0.4)
             tape = tab.finish()
             self.assert_sings(tape.between(start, start + 0.1), old)
             low, high = sorted([pitch_of(old), pitch_of(new)])
             halfway = tape.between(start + 0.2, start + 0.3).pitch()
             self.assertTrue(low + 0.5 < halfway < high - 0.5, f"{old} jumped to {new}")
             self.assert_sings(tape.between(start + 0.4, start + 1.4), new)
+
+            # Its key then rings the same note, and more loudly than the slide did.
+            self.assert_sings(tape.between(start + 2, start + 2.4), new)
+            slid, rung = (tape.between(at, at + 0.03).peak() for at in [start, start + 2])
+            self.assertLess(slid, 0.8 * rung)
 
     def test_mute_silences_everything_and_unmute_brings_it_back(self):
         tab = self.open_with_sound("/?freed=cvxzbhfsagdteyquw")
@@ -81,6 +88,60 @@ class Listening(unittest.TestCase):
         self.assertGreater(tape.between(0.5, 1).peak(), AUDIBLE)
         self.assertLess(tape.between(1.4, 3).peak(), SILENT)
         self.assertGreater(tape.between(3, 3.5).peak(), AUDIBLE)
+
+    def test_the_eddy_knocks_a_links_tune_in_order_and_on_the_beat(self):
+        tab = self.open_with_sound("/?jam=31416&freed=fcsx")
+        tab.wait(11)
+        tape = tab.finish()
+        for circuit in [0, 8]:
+            for seconds, note in [(0.25, "C4"), (1, "E4"), (1.75, "E4"), (2.25, "A4")]:
+                beat = circuit + seconds
+                self.assert_sings(tape.between(beat, beat + 0.25), note)
+
+                # Frames are 0.04 seconds apart, so this is closer than a frame could time it.
+                before, after = tape.between(beat - 0.02, beat), tape.between(beat, beat + 0.015)
+                self.assertGreater(after.peak(), max(2 * before.peak(), AUDIBLE), beat)
+
+    def test_a_knock_echoes_and_then_dies_away(self):
+        tab = self.open_with_sound("/?freed=u")
+        tab.wait(6)
+        tape = tab.finish()
+
+        # The knock itself is over at 1.65 seconds.
+        self.assertGreater(tape.between(1.7, 2).peak(), SILENT)
+        self.assertLess(tape.between(4, 6).peak(), SILENT)
+
+    def test_a_trunk_is_louder_in_the_ear_on_its_own_side(self):
+        tab = Tab(self.browser, "/")
+        for letter in "qu":
+            tab.press(letter)
+            tab.wait(3)
+        tape = tab.finish()
+        on_the_left, on_the_right = tape.between(0, 0.1), tape.between(3, 3.1)
+        self.assertGreater(max(on_the_left.left), 1.5 * max(on_the_left.right))
+        self.assertGreater(max(on_the_right.right), 1.5 * max(on_the_right.left))
+
+    def test_every_trunk_at_once_does_not_clip(self):
+        tab = self.open_with_sound("/")
+        tab.wait(1)
+        for letter in tab.notes():
+            tab.press(letter)
+        tab.wait(2)
+        peak = tab.finish().peak()
+        self.assertTrue(0.5 < peak < 1, peak)
+
+    def test_knocks_do_not_pile_up_while_the_browser_has_the_sound_paused(self):
+        def after_a_pause_of(circuits):
+            tab = self.open_with_sound("/?freed=cvxzbhfsagdteyquw")
+            tab.pause_sound()
+            tab.wait(8 * circuits)
+            tab.press("r")
+            tab.wait(1)
+            return tab.finish()
+
+        short, long = after_a_pause_of(1), after_a_pause_of(3)
+        self.assertGreater(long.between(0.5, 1).peak(), AUDIBLE)
+        self.assertLess(max(abs(a - b) for a, b in zip(short.left, long.left)), SILENT)
 
 
 if __name__ == "__main__":

@@ -93,7 +93,6 @@ class Tab:
         while not self.evaluate("!!document.querySelector('#river')"):
             assert time.monotonic() < deadline, "the page didn't open"
             time.sleep(0.05)
-        self.wait(0.04)
 
     def evaluate(self, script):
         reply = self.call(
@@ -108,6 +107,10 @@ class Tab:
     def now(self):
         """How many seconds are on the tape so far."""
         return self.evaluate("recorder.now()")
+
+    def pause_sound(self):
+        """Pauses the sound, as a browser does for a phone call."""
+        self.evaluate("recorder.pause()")
 
     def key(self, event, letter):
         self.call("Input.dispatchKeyEvent", type=event, key=letter, code=f"Key{letter.upper()}")

@@ -63,6 +63,10 @@
 
     now: () => framesTaped / framesInASecond,
 
+    pause() {
+      context.state = "suspended"
+    },
+
     // Gives each ear's samples, as 32-bit floats in base64.
     async finish() {
       roll()
