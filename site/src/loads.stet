@@ -3,12 +3,48 @@ import ./eddy { Beats }
 
 pub type Kilograms = Int where it > 0
 
+// No trunk is listed twice, which would give it two shares of a load.
+pub type Ids = List<Int>
+  where every later in 0..it.size {
+    every earlier in 0..later { it[earlier] < it[later] }
+  }
+
 // A jam lists its trunks from upstream to downstream, and a trunk's id is its place in that list.
 // `crosses` has the ids of the trunks that it touches.
-pub data Timber { weight: Kilograms, beats: Beats = 1, crosses: List<Int> = [] }
+pub data Timber { weight: Kilograms, beats: Beats = 1, crosses: Ids = [] }
 
 // A trunk that has nothing to lean on is aground, and a rock takes its load.
 pub data Bearing { load: Int, is_aground: Bool }
+
+// A trunk leans on the wedged trunks that it touches, if they're downstream of it.
+pub spec fn supports_of(timbers: [Timber], freed: [Int], id: Int) -> [Int] {
+  require 0 <= id < timbers.size
+
+  timbers[id].crosses.filter(other => id < other < timbers.size and not freed.has(other))
+}
+
+// What one trunk takes of a load. The odd kilograms go to the supports that are farthest
+// downstream.
+pub spec fn share_of(load: Int, supports: [Int], id: Int) -> Int {
+  // A trunk that isn't a support takes nothing, and a support takes an even share.
+  claim if not supports.has(id) { result == 0 }
+  claim if supports.has(id) and load >= 0 {
+    load / supports.size <= result <= (load + supports.size - 1) / supports.size
+  }
+
+  place = supports.find(id) else return 0
+  (load + place) / supports.size
+}
+
+// What a trunk takes from the trunks upstream of it, when `upstream` says what those bear.
+pub spec fn taken_from(upstream: [Bearing], timbers: [Timber], freed: [Int], id: Int) -> Int {
+  require upstream.size <= timbers.size
+
+  last = upstream.last() else return 0
+  upper = upstream.size - 1
+  taken_from(upstream[..upper], timbers, freed, id)
+    + share_of(last.load, supports_of(timbers, freed, upper), id)
+}
 
 // Works out what each trunk bears once those in `freed` have gone. That's its own weight, and an
 // even share of the load of each trunk that leans on it.
@@ -17,6 +53,16 @@ pub fn weigh(timbers: [Timber], freed: [Int]) -> List<Bearing> {
   claim result.size == timbers.size
   claim every id, bearing in result {
     if freed.has(id) { bearing.load == 0 } else { bearing.load >= timbers[id].weight }
+  }
+
+  claim every id, bearing in result {
+    if not freed.has(id) {
+      bearing.load == timbers[id].weight + taken_from(result[..id], timbers, freed, id)
+    }
+  }
+
+  claim every id, bearing in result {
+    bearing.is_aground == supports_of(timbers, freed, id).is_empty()
   }
 
   // No weight is lost or made up: the rocks bear exactly what the wedged trunks weigh.
@@ -30,6 +76,18 @@ pub fn weigh(timbers: [Timber], freed: [Int]) -> List<Bearing> {
     invariant bearings.sum(load_on_rock) + pending.sum() == weights.sum()
     invariant every other, load in pending {
       if other < id or freed.has(other) { load == 0 } else { load >= timbers[other].weight }
+    }
+
+    invariant every other in id..timbers.size {
+      pending[other] == weights[other] + taken_from(bearings, timbers, freed, other)
+    }
+
+    invariant every other, bearing in bearings {
+      bearing.load == weights[other] + taken_from(bearings[..other], timbers, freed, other)
+    }
+
+    invariant every other, bearing in bearings {
+      bearing.is_aground == supports_of(timbers, freed, other).is_empty()
     }
 
     supports = timber.crosses.filter(other => id < other < timbers.size and not freed.has(other))
@@ -58,6 +116,11 @@ fn own_weights(timbers: [Timber], freed: [Int]) -> List<Int> {
 fn share_out(load: Int, supports: [Int], edit pending: List<Int>) {
   require load >= 0 and not supports.is_empty()
   require every support in supports { 0 <= support < pending.size }
+  proved require every later in 0..supports.size {
+    every earlier in 0..later { supports[earlier] < supports[later] }
+  }
+
+  claim every id, before in old pending { pending[id] == before + share_of(load, supports, id) }
   claim pending.size == old pending.size and pending.sum() == old pending.sum() + load
   claim every id, before in old pending {
     if supports.has(id) { pending[id] >= before } else { pending[id] == before }
@@ -66,8 +129,19 @@ fn share_out(load: Int, supports: [Int], edit pending: List<Int>) {
   var left = load
   for done, support in supports {
     invariant pending.size == old pending.size and pending.sum() + left == old pending.sum() + load
+    invariant left
+      == (supports.size - done) * (load / supports.size)
+        + min(load % supports.size, supports.size - done)
+    invariant every id, before in old pending {
+      pending[id]
+        == before + if supports[..done].has(id) { share_of(load, supports, id) } else { 0 }
+    }
 
     share = left / (supports.size - done)
+    prove share
+      == load / supports.size + if load % supports.size >= supports.size - done { 1 } else { 0 }
+    prove share == (load + done) / supports.size
+    prove supports.find(support) == some(done)
     pending[support] += share
     left -= share
   }

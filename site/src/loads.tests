@@ -23,3 +23,8 @@ test "a trunk that loses all of its supports runs aground" {
 }
 
 expect weigh([], []).is_empty()
+
+test "the odd kilograms of a load go downstream, and none goes to a trunk that isn't touched" {
+  fan = [Timber { weight: 11, crosses: [1, 3, 4] }] + List.filled(4, Timber { weight: 100 })
+  expect weigh(fan, []).map(bearing => bearing.load) == [11, 103, 100, 104, 104]
+}
