@@ -1,6 +1,6 @@
 // The rules of the instrument: what each trunk bears and sings, and what freeing one does.
 import ./eddy { Eddy }
-import ./loads { Bearing, Timber, weigh }
+import ./loads { Bearing, Timber, load_on, weigh }
 import ./scale { Note, note_for }
 
 // Loads and notes are never stored, so they can't fall out of step with the trunks.
@@ -27,7 +27,11 @@ pub fn Jam.is_cleared(self) -> Bool { @wedged().is_empty() }
 
 pub fn Jam.bearings(self) -> List<Bearing> { weigh(@timbers, @eddy.trunks()) }
 
-pub fn Jam.load(self, id: Int) -> Int { @bearings()[id].load }
+pub fn Jam.load(self, id: Int) -> Int {
+  claim result == load_on(@timbers, @eddy.trunks(), id)
+
+  @bearings()[id].load
+}
 
 pub fn Jam.note(self, id: Int) -> Note { note_for(@load(id)) }
 

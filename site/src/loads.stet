@@ -1,6 +1,8 @@
 // How weight travels down through a jam to the riverbed.
 import ./eddy { Beats }
 
+part shifts
+
 pub type Kilograms = Int where it > 0
 
 // No trunk is listed twice, which would give it two shares of a load.
@@ -17,7 +19,7 @@ pub data Timber { weight: Kilograms, beats: Beats = 1, crosses: Ids = [] }
 pub data Bearing { load: Int, is_aground: Bool }
 
 // A trunk leans on the wedged trunks that it touches, if they're downstream of it.
-pub spec fn supports_of(timbers: [Timber], freed: [Int], id: Int) -> [Int] {
+spec fn supports_of(timbers: [Timber], freed: [Int], id: Int) -> [Int] {
   require 0 <= id < timbers.size
 
   timbers[id].crosses.filter(other => id < other < timbers.size and not freed.has(other))
@@ -25,7 +27,7 @@ pub spec fn supports_of(timbers: [Timber], freed: [Int], id: Int) -> [Int] {
 
 // What one trunk takes of a load. The odd kilograms go to the supports that are farthest
 // downstream.
-pub spec fn share_of(load: Int, supports: [Int], id: Int) -> Int {
+spec fn share_of(load: Int, supports: [Int], id: Int) -> Int {
   // A trunk that isn't a support takes nothing, and a support takes an even share.
   claim if not supports.has(id) { result == 0 }
   claim if supports.has(id) and load >= 0 {
@@ -36,18 +38,29 @@ pub spec fn share_of(load: Int, supports: [Int], id: Int) -> Int {
   (load + place) / supports.size
 }
 
-// What a trunk takes from the trunks upstream of it, when `upstream` says what those bear.
-pub spec fn taken_from(upstream: [Bearing], timbers: [Timber], freed: [Int], id: Int) -> Int {
-  require upstream.size <= timbers.size
+// A wedged trunk bears its own weight, and a share of the load of each trunk that leans on it.
+pub spec fn load_on(timbers: [Timber], freed: [Int], id: Int) -> Int {
+  require 0 <= id < timbers.size
 
-  last = upstream.last() else return 0
-  upper = upstream.size - 1
-  taken_from(upstream[..upper], timbers, freed, id)
-    + share_of(last.load, supports_of(timbers, freed, upper), id)
+  load_so_far(timbers, freed, id, id)
 }
 
-// Works out what each trunk bears once those in `freed` have gone. That's its own weight, and an
-// even share of the load of each trunk that leans on it.
+// A trunk's own weight, and its shares of the loads of the first `count` trunks.
+spec fn load_so_far(timbers: [Timber], freed: [Int], id: Int, count: Int) -> Int {
+  require 0 <= count <= id < timbers.size
+  decreases count
+
+  if count == 0 {
+    return if freed.has(id) { 0 } else { timbers[id].weight }
+  }
+
+  upper = count - 1
+  upper_load = load_so_far(timbers, freed, upper, upper)
+  load_so_far(timbers, freed, id, upper)
+    + share_of(upper_load, supports_of(timbers, freed, upper), id)
+}
+
+// Works out what each trunk bears once those in `freed` have gone.
 pub fn weigh(timbers: [Timber], freed: [Int]) -> List<Bearing> {
   spec weights = own_weights(timbers, freed)
   claim result.size == timbers.size
@@ -55,12 +68,7 @@ pub fn weigh(timbers: [Timber], freed: [Int]) -> List<Bearing> {
     if freed.has(id) { bearing.load == 0 } else { bearing.load >= timbers[id].weight }
   }
 
-  claim every id, bearing in result {
-    if not freed.has(id) {
-      bearing.load == timbers[id].weight + taken_from(result[..id], timbers, freed, id)
-    }
-  }
-
+  claim every id, bearing in result { bearing.load == load_on(timbers, freed, id) }
   claim every id, bearing in result {
     bearing.is_aground == supports_of(timbers, freed, id).is_empty()
   }
@@ -79,12 +87,10 @@ pub fn weigh(timbers: [Timber], freed: [Int]) -> List<Bearing> {
     }
 
     invariant every other in id..timbers.size {
-      pending[other] == weights[other] + taken_from(bearings, timbers, freed, other)
+      pending[other] == load_so_far(timbers, freed, other, id)
     }
 
-    invariant every other, bearing in bearings {
-      bearing.load == weights[other] + taken_from(bearings[..other], timbers, freed, other)
-    }
+    invariant every other, bearing in bearings { bearing.load == load_on(timbers, freed, other) }
 
     invariant every other, bearing in bearings {
       bearing.is_aground == supports_of(timbers, freed, other).is_empty()
