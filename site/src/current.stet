@@ -1,5 +1,5 @@
 // Keeps the eddy's time, for both its picture and its sound.
-import ./eddy { Eddy, Floater }
+import ./eddy { Eddy, Floater, the_turn_passes_with_each_knock }
 
 pub const seconds_in_a_beat = 0.25
 pub const beats_adrift = 10.0
@@ -15,28 +15,95 @@ pub type Current {
   arrivals: Map<Int, F64> = Map(),
 }
 
-// `delay` is in seconds.
-pub data Knock { floater: Floater, delay: F64 }
+// `delay` is the seconds until its beat.
+pub data Knock { floater: Floater, beat: Int, delay: F64 }
 
 pub fn Current.new() -> Current { Current {} }
 
 // A current that's timed so that a trunk launched now knocks as soon as it has arrived.
 pub fn Current.for_first_trunk() -> Current { Current { beat: -beats_adrift } }
 
-pub fn Current.launch(edit self, trunk: Int) { @arrivals[trunk] = @beat + beats_adrift }
+pub fn Current.launch(edit self, trunk: Int) {
+  // The tune that's playing isn't disturbed.
+  claim identical(self, Current { ..old self, arrivals: @arrivals })
+  claim every other: Int {
+    other == trunk or identical(@arrivals.get(other), old @arrivals.get(other))
+  }
+
+  @arrivals[trunk] = @beat + beats_adrift
+}
 
 pub fn Current.beats_to_go(self, trunk: Int) -> F64 {
   max((@arrivals.get(trunk) else @beat) - @beat, 0.0)
 }
 
+spec fn Current.has_arrived(self, trunk: Int, beat: Int) -> Bool {
+  if @arrivals.get(trunk) is some(arrival) { arrival <= F64(beat) } else { true }
+}
+
 pub fn Current.advance(edit self, seconds: F64, eddy: Eddy) -> List<Knock> {
+  // It deals with every beat that has come due, and no others. The next call goes on from there.
+  claim @next_beat >= old @next_beat and not (F64(@next_beat) <= @beat + beats_of_notice)
+  claim every beat in old @next_beat..@next_beat { F64(beat) <= @beat + beats_of_notice }
+  claim identical(@arrivals, old @arrivals)
+
+  // A trunk knocks only on its own beat, and only once it has reached the eddy.
+  claim every knock in result {
+    old @next_beat <= knock.beat < @next_beat
+      and eddy.knock_on(knock.beat) == knock.floater
+      and @has_arrived(knock.floater.trunk, knock.beat)
+  }
+
+  // No knock is repeated or out of order.
+  claim every later in 0..result.size {
+    every earlier in 0..later { result[earlier].beat < result[later].beat }
+  }
+
+  // No knock is dropped.
+  claim every beat in old @next_beat..@next_beat {
+    if eddy.knock_on(beat) is some(floater) and @has_arrived(floater.trunk, beat) {
+      any knock in result { knock.beat == beat }
+    }
+  }
+
+  // Once they've all arrived, the trunks take turns in the order they were freed, round and round,
+  // however the time is cut into frames.
+  spec first_turn = eddy.turn_at(old @next_beat)
+  spec is_settled = not eddy.floaters.is_empty() and every floater in eddy.floaters {
+    every beat: Int {
+      if beat >= old @next_beat { old @has_arrived(floater.trunk, beat) }
+    }
+  }
+
+  claim if is_settled {
+    eddy.turn_at(@next_beat) == (first_turn + result.size) % eddy.floaters.size
+      and every at, knock in result {
+        knock.floater == eddy.floaters[(first_turn + at) % eddy.floaters.size]
+      }
+  }
+
   @beat += seconds / seconds_in_a_beat
   var knocks = List<Knock>()
   while F64(@next_beat) <= @beat + beats_of_notice {
+    invariant if is_settled {
+      eddy.turn_at(@next_beat) == (first_turn + knocks.size) % eddy.floaters.size
+    }
+
+    invariant if is_settled {
+      every at, knock in knocks {
+        knock.floater == eddy.floaters[(first_turn + at) % eddy.floaters.size]
+      }
+    }
+
+    proof the_turn_passes_with_each_knock(eddy, @next_beat)
     due = F64(@next_beat)
     if eddy.knock_on(@next_beat) is some(floater)
         and (@arrivals.get(floater.trunk) else due) <= due {
-      knocks.push(Knock { floater, delay: max(due - @beat, 0.0) * seconds_in_a_beat })
+      knocks.push(Knock {
+        floater,
+        beat: @next_beat,
+        delay: max(due - @beat, 0.0) * seconds_in_a_beat,
+      })
     }
 
     @next_beat += 1

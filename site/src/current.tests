@@ -1,3 +1,7 @@
+import ./geometry { Line, Point }
+import ./logger { Logger }
+import ./reach { Target }
+
 fn three_trunks() -> Eddy {
   var eddy = Eddy()
   for trunk in [7, 2, 5] { eddy.add(trunk, :c4, 2) }
@@ -24,4 +28,23 @@ test "a trunk that's still drifting down doesn't knock until the next circuit" {
   var current = Current()
   current.launch(5)
   expect current.advance(15.0, three_trunks()).map(knock => knock.floater.trunk) == [7, 2, 7, 2, 5]
+}
+
+// A trunk that just misses its beat waits a circuit. The next one could get in ahead of it, if the
+// logger could free it within those three beats. Here he's already standing on it.
+test "a trunk is never heard before one that was freed earlier, however quickly it follows" {
+  var eddy = Eddy(), current = Current()
+  _ = current.advance(F64(each(0..160)) / 20.0, eddy)
+  current.launch(7)
+  eddy.add(7, :c4, 3)
+
+  place = Point(0.0, 0.0)
+  next = Target { trunk: 2, line: Line(Point(-99.0, 0.0), Point(99.0, 0.0)) }
+  var logger = Logger(place), knocks = List<Knock>()
+  while logger.work(0.01, next, [next], place) is none { knocks += current.advance(0.01, eddy) }
+  current.launch(2)
+  eddy.add(2, :e4, 1)
+
+  knocks += current.advance(20.0, eddy)
+  expect knocks[0].floater.trunk == 7 and knocks.any(knock => knock.floater.trunk == 2)
 }

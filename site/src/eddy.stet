@@ -47,3 +47,23 @@ pub proof fn each_trunk_knocks_once_a_circuit(eddy: Eddy, position: Size, beat: 
   claim 0 <= floater.start < eddy.circuit()
   claim (eddy.knock_on(beat) == floater) == (beat % eddy.circuit() == floater.start)
 }
+
+// The position of the trunk that's the next to knock, on this beat or after it.
+pub spec fn Eddy.turn_at(self, beat: Int) -> Int {
+  claim result == 0 or 0 < result < @floaters.size
+
+  place = beat.floor_mod(@circuit())
+  @floaters.find_where(floater => floater.start >= place) else 0
+}
+
+pub proof fn the_turn_passes_with_each_knock(eddy: Eddy, beat: Int) {
+  spec turn = eddy.turn_at(beat)
+  claim if eddy.knock_on(beat) is some(floater) {
+    floater == eddy.floaters[turn] and eddy.turn_at(beat + 1) == (turn + 1) % eddy.floaters.size
+  } else {
+    eddy.turn_at(beat + 1) == turn
+  }
+
+  place = beat.floor_mod(eddy.circuit())
+  prove (beat + 1).floor_mod(eddy.circuit()) == if place + 1 == eddy.circuit() { 0 } else { place + 1 }
+}
