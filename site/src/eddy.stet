@@ -65,5 +65,6 @@ pub proof fn the_turn_passes_with_each_knock(eddy: Eddy, beat: Int) {
   }
 
   place = beat.floor_mod(eddy.circuit())
-  prove (beat + 1).floor_mod(eddy.circuit()) == if place + 1 == eddy.circuit() { 0 } else { place + 1 }
+  prove (beat + 1).floor_mod(eddy.circuit())
+    == if place + 1 == eddy.circuit() { 0 } else { place + 1 }
 }

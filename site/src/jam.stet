@@ -10,6 +10,16 @@ pub type Jam { pub readonly timbers: List<Timber>, pub readonly eddy: Eddy }
   claim every later in 0..@eddy.floaters.size {
     every earlier in 0..later { @eddy.floaters[earlier].trunk != @eddy.floaters[later].trunk }
   }
+  // However the jam was made, each freed trunk has the note of the load that it bore last.
+  claim every at, floater in @eddy.floaters {
+    is_note_of(floater.note, load_on(@timbers, @eddy.trunks()[..at], floater.trunk))
+      and floater.beats == @timbers[floater.trunk].beats
+  }
+
+// A load in a proof has no limit, so it can't be passed straight to `note_for`.
+spec fn is_note_of(note: Note, exact_load: Int) -> Bool {
+  any load: Int { load == exact_load and note == note_for(load) }
+}
 
 pub fn Jam.new(take timbers: List<Timber>) -> Jam { Jam { timbers, eddy: Eddy() } }
 
@@ -23,7 +33,11 @@ pub fn Jam.wedged(self) -> List<Int> {
   List.filled_by(@timbers.size, id => id).filter(id => @is_wedged(id))
 }
 
-pub fn Jam.is_cleared(self) -> Bool { @wedged().is_empty() }
+pub fn Jam.is_cleared(self) -> Bool {
+  claim result == every id in 0..@timbers.size { @eddy.trunks().has(id) }
+
+  @wedged().is_empty()
+}
 
 pub fn Jam.bearings(self) -> List<Bearing> { weigh(@timbers, @eddy.trunks()) }
 
@@ -33,7 +47,11 @@ pub fn Jam.load(self, id: Int) -> Int {
   @bearings()[id].load
 }
 
-pub fn Jam.note(self, id: Int) -> Note { note_for(@load(id)) }
+pub fn Jam.note(self, id: Int) -> Note {
+  claim is_note_of(result, load_on(@timbers, @eddy.trunks(), id))
+
+  note_for(@load(id))
+}
 
 pub proof fn a_note_changes_only_with_its_load(before: Jam, after: Jam, id: Int) {
   require before.is_wedged(id) and after.is_wedged(id)
