@@ -129,6 +129,12 @@ pub fn slides(before: Jam, after: Jam) -> List<Slide> {
 
   var found = List<Slide>()
   for trunk in 0..after.timbers.size {
+    invariant every id in 0..trunk {
+      if after.is_wedged(id) and after.note(id) != before.note(id) {
+        any slide in found { slide.trunk == id }
+      }
+    }
+
     slide = Slide { trunk, from: before.note(trunk), to: after.note(trunk) }
     if after.is_wedged(trunk) and slide.from != slide.to { found.push(slide) }
   }
