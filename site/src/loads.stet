@@ -134,7 +134,10 @@ fn share_out(load: Int, supports: [Int], edit pending: List<Int>) {
 
   var left = load
   for done, support in supports {
+    // Every kilogram has been passed on, or is still left.
     invariant pending.size == old pending.size and pending.sum() + left == old pending.sum() + load
+
+    // What's left is an even share for each support to come, and at most one odd kilogram each.
     invariant left
       == (supports.size - done) * (load / supports.size)
         + min(load % supports.size, supports.size - done)
@@ -146,8 +149,6 @@ fn share_out(load: Int, supports: [Int], edit pending: List<Int>) {
     share = left / (supports.size - done)
     prove share
       == load / supports.size + if load % supports.size >= supports.size - done { 1 } else { 0 }
-    prove share == (load + done) / supports.size
-    prove supports.find(support) == some(done)
     pending[support] += share
     left -= share
   }

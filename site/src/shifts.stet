@@ -66,7 +66,6 @@ proof fn takes_the_same_shares(timbers: [Timber], freed: [Int], gone: Int, id: I
   takes_the_same_shares(timbers, freed, gone, id, upper)
   if freed.has(upper) {
     a_freed_trunk_bears_nothing(timbers, freed, upper, upper)
-    a_freed_trunk_bears_nothing(timbers, freed + [gone], upper, upper)
   } else if leans_on(timbers, freed, upper, id) {
     keeps_its_supports(timbers, freed, gone, upper)
   }
