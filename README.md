@@ -6,10 +6,11 @@ picture and synthesizes its own sound.
 
 It's written in Stet, whose pages are experimental. It has been tried only in Chromium.
 
-    stet run --watch    # serves the page
-    stet test           # needs Node 22.15 or later, and Chromium
+    stet run --watch     # serves the page
+    stet test --scripts  # needs Node 22.15 or later, Python 3.11 or later, and Chromium
     stet prove
-    stet release        # writes the site to site/dist
+    slow/sent_jams.sh    # takes a minute or more; run it if tangle, geometry or Stet has changed
+    stet release         # writes the site to site/dist
 
 ## How to play
 
@@ -34,25 +35,41 @@ These are proved, for every jam. The files are in site/src.
 |-|-|
 | Every note is in A minor pentatonic, and no two are a semitone or a tritone apart. | scale.stet |
 | More load never gives a lower note or paler ink, and darker ink never goes with a lower note. | scale.stet |
-| A trunk changes note only when its load changes. Each trunk that changes gets a slide, which goes the way its load went. | jam.stet |
-| Any wedged trunk can be freed, and no other goes with it. So any order clears the jam. | jam.stet |
-| A freed trunk joins the end of the eddy with its last note, and the trunks before it don't change. | jam.stet |
+| A wedged trunk bears exactly its own weight and an even share, to the kilogram, from each trunk that leans on it. No weight passes to a trunk that isn't touched. | loads.stet |
+| A trunk is aground just when it has no support, and the rocks bear exactly what the jam weighs. | loads.stet |
+| A freeing changes a wedged trunk's load only if one that leaned on it has gone, has lost a support, or has had its own load changed. A heap that no wedged trunks join to the freed one keeps all its loads. | shifts.stet |
+| A trunk sings the note for its load, so it changes note only when its load changes. Each trunk that changes gets a slide, which goes the way its load went. | jam.stet |
+| Any wedged trunk can be freed, and no other goes with it. So any order clears the jam, which counts as cleared only when every trunk has gone. | jam.stet |
+| A freed trunk joins the end of the eddy with its last note, and the trunks before it don't change. That holds too for a jam that's rebuilt from a link's order. | jam.stet |
 | Each trunk in the eddy has exactly one beat in every circuit, in the order they were freed. | eddy.stet |
-| A wedged trunk bears at least its own weight, and the rocks bear exactly what the jam weighs. | loads.stet |
+| The eddy's clock hands out each knock that's due once, in order, and none for a trunk that's still drifting down. Once all have arrived they take turns in the order they were freed, however the frames fall. | current.stet |
 
-The claims that use a trunk's load assume that working it out doesn't overflow.
+The proofs stop here:
+
+- They take a jam's weights, and which trunks touch, as given. It's checked at run time that each
+  weight is positive, and that no trunk lists another twice.
+- The claims that use a trunk's load assume that working it out doesn't overflow.
+- They're about notes and beats, and not about hertz or seconds.
+- None covers a view, a handler or a task, or the code that calls Web Audio.
 
 These are only tested:
 
-- How a load is divided among its supports, and that trunks touch where they're drawn crossing.
-- That the page draws, names and plays what the rules give it, and that links bring a tune back.
-- That each synthesized note is at its pitch.
-- That the eddy's clock drops and repeats no knock, and that a trunk meets the stone as it sounds.
+- **What reaches the ear.** site/test/listen.py records the built page in Chromium. All fourteen
+  notes, both ends of three slides, and one tune's knocks are within five cents, and those knocks
+  are on the beat. It also measures muting, the echo, the stereo, clipping and paused sound. It uses
+  the browser's own audio nodes, but renders them offline, and imitates the rule that sound waits
+  for a press. No test uses a real speaker, or judges the timbre.
+- **That a link keeps its tune.** Tests pin every step of the scale, and the notes and rhythm of five
+  links. slow/sent_jams.sh pins the letters, weights, lengths in beats and crossings of all 100,000
+  jams that "New jam" offers, and `stet test --scripts` does so for every thirteenth. That runs as
+  native code, while the five links are played on the page.
+- That the eddy pauses in a hidden tab, and moves on by at most one beat when the tab comes back.
+- That a trunk meets the stone as it sounds, and is never first heard before one freed earlier.
+- That trunks touch where they're drawn crossing.
+- That the page draws, names and plays what the rules give it.
 - Brushing, holding and interrupted holds. It's proved only that the logger frees no trunk but the
   one that he's told is held.
 - That a jam fills the circuit, and that each of the first sixty starts with six notes or more.
-
-No test listens to Web Audio itself, which does the slides, the echo and the muting.
 
 ## Stet's parts
 
