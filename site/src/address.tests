@@ -57,6 +57,7 @@ fn tune_of(link: Str) -> Text {
 
 test "a link that has been sent keeps its notes, its rhythm and its tempo"
     with test_tabs, Speaker = Listener {} {
+  set_time_limit(120s)
   (link, tune) = each(sent_links)
   expect tune_of(link) == tune
 }
