@@ -1,4 +1,4 @@
-import test_tabs { css, open_tab, wait }
+import test_tabs { becomes_true, css, open_tab, wait }
 import ./geometry { Point }
 import ./helpers { Listener, free, heard, letter_place, point_at, trunk_named, water }
 import ./speaker { Speaker }
@@ -94,4 +94,14 @@ test "a reload keeps what has been freed" {
   free(tab, "q")
   tab.reload()
   expect tab.count(css(".trunk")) == 17 and tab.count(trunk_named("q")) == 0
+}
+
+// V is the last of U's four neighbors to slide.
+test "a trunk that's played just after a freeing doesn't go back to its old note" {
+  tab = open_tab("/")
+  tab.key_down("u")
+  expect becomes_true(4s, () => tab.count(trunk_named("u")) == 0)
+  tab.press("v")
+  wait(1s)
+  expect tab.texts(css(".chime")).filter(note => note.ends_with("D5")) == ["↓D5"]
 }
