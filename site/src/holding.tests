@@ -11,6 +11,7 @@ test "holding a key frees its trunk, and those that bore it slide down" {
   tab = open_tab("/")
   free(tab, "u")
   expect tab.count(css(".trunk")) == 17 and tab.count(trunk_named("u")) == 0
+  wait(200ms)
   expect heard(:ring) == ["E3", "A3>D3", "A4>E4", "C5>A4", "E5>D5"]
   expect tab.name_of(trunk_named("y")) == "Trunk Y bears 204 kg and sings D3"
   expect tab.name_of(trunk_named("z")) == "Trunk Z bears 1,082 kg and sings G4"
@@ -124,10 +125,11 @@ test "whenever it's played, a trunk takes up from the note that it last settled 
   tab.set_frame_rate(20)
   tab.key_down(held)
   expect becomes_true(4s, () => tab.count(trunk_named(held)) == 0)
+  tab.key_up(held)
   var tape = List<(F64, Sound)>()
   for tenth in 0..12 {
     if tenth == playing_time or tenth == playing_time + 1 {
-      for letter in "efvy".chars { tab.press("{letter}") }
+      for letter in "eftuvy".chars { tab.press("{letter}") }
     }
 
     listen(edit tape, tenth)
@@ -141,7 +143,7 @@ test "whenever it's played, a trunk takes up from the note that it last settled 
     settled[place] = sound.note
   }
 
-  expect settled.size == 5
+  expect settled.size == 6
 }
 
 test "a jam's slides don't go on in the next jam" {

@@ -4,7 +4,7 @@ import ./address
 import ./brush
 import ./chimes
 import ./geometry { Line, Point }
-import ./jam
+import ./jam { Slide }
 import ./reach { Target }
 import ./speaker { Sound }
 import ./stage
@@ -22,6 +22,9 @@ pub var visit = 0
 
 pub var last_touched: Int? = none
 pub var layout = layout_for_window()
+
+// The slides that haven't been heard yet, by their trunks.
+var waiting_slides = Map<Int, Slide>()
 
 pub fn line_of(trunk: Int) -> Line { @layout.line_of(@trunks[trunk]) }
 pub fn grip_of(trunk: Int) -> Point { line_of(trunk).at(@trunks[trunk].grip) }
@@ -43,7 +46,11 @@ pub fn describe(trunk: Int) -> Text {
 pub fn ring(trunk: Int, near: Point? = none, strength: F64 = 1.0, delay: F64 = 0.0) {
   if not @log_jam.is_wedged(trunk) { return }
   place = line_of(trunk).nearest_to(near else grip_of(trunk))
-  chimes.strike(trunk, place, Sound { voice: :ring, note: @log_jam.note(trunk), strength, delay })
+
+  // A trunk that's waiting to slide does so now, or it would go back to its old note afterward.
+  from = @waiting_slides.swap_remove(trunk)?.from
+  sound = Sound { voice: :ring, note: @log_jam.note(trunk), from, strength, delay }
+  chimes.strike(trunk, place, sound)
   @last_touched = trunk
 }
 
@@ -51,15 +58,23 @@ pub fn ring(trunk: Int, near: Point? = none, strength: F64 = 1.0, delay: F64 = 0
 pub fn free(trunk: Int) {
   var after = copy @log_jam
   if not after.free(trunk) { return }
-  slides = jam.slides(@log_jam, after)
-  for order, slide in slides {
-    delay = 0.8 * F64(order) / F64(slides.size)
-    sound = Sound { voice: :ring, note: slide.to, from: slide.from, strength: 0.6, delay }
-    chimes.strike(slide.trunk, grip_of(slide.trunk), sound)
-  }
-
+  play_in_turn(jam.slides(@log_jam, after))
   @last_touched = trunk
   router.replace("?jam={@seed}&freed={address.write_order(after.eddy.trunks(), @trunks)}")
+}
+
+action play_in_turn(take slides: List<Slide>) {
+  overlap if running
+
+  for slide in slides { @waiting_slides[slide.trunk] = slide }
+  for Slide { trunk, .. } in slides {
+    if @waiting_slides.swap_remove(trunk) is some(slide) {
+      sound = Sound { voice: :ring, note: slide.to, from: slide.from, strength: 0.6 }
+      chimes.strike(trunk, grip_of(trunk), sound)
+    }
+
+    await sleep(800ms / slides.size)
+  }
 }
 
 pub fn rebuild() { open(@seed) }
@@ -75,6 +90,7 @@ fn open(jam_seed: Int) {
 fn begin_visit() {
   @visit += 1
   @last_touched = none
+  @waiting_slides.clear()
 }
 
 task follow_history {
