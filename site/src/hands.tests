@@ -71,3 +71,7 @@ test "each letter is written on the trunk that its key plays" {
     expect tab.attribute(label, "transform") == "translate({x} {y})"
   }
 }
+
+test "a Greek keyboard, whose Q key types a semicolon, can play trunk Q" {
+  expect letter_of(KeyEvent { key: ";", code: "KeyQ" }) == "q"
+}
