@@ -2,6 +2,7 @@ import test_tabs { css, open_blank_tab, open_tab, wait }
 import ./helpers { Listener, heard, letter_place, point_at, water }
 import ./speaker { Speaker }
 import ./stage
+import ./tangle
 
 with test_tabs, Speaker = Listener {}
 
@@ -74,4 +75,32 @@ test "each letter is written on the trunk that its key plays" {
 
 test "a Greek keyboard, whose Q key types a semicolon, can play trunk Q" {
   expect letter_of(KeyEvent { key: ";", code: "KeyQ" }) == "q"
+}
+
+const key_codes =
+  "KeyQ KeyW KeyE KeyR KeyT KeyY KeyU KeyI KeyO KeyP KeyA KeyS KeyD KeyF KeyG KeyH KeyJ KeyK KeyL "
+    + "Semicolon KeyZ KeyX KeyC KeyV KeyB KeyN KeyM Comma Period Slash"
+
+// What each of those keys types.
+table Keyboard | keys: Str {
+  english      | "q w e r t y u i o p a s d f g h j k l ; z x c v b n m , . /"
+  caps_lock    | "Q W E R T Y U I O P A S D F G H J K L ; Z X C V B N M , . /"
+  french       | "a z e r t y u i o p q s d f g h j k l m w x c v b n , ; : !"
+  german       | "q w e r t z u i o p a s d f g h j k l ö y x c v b n m , . -"
+  dvorak       | "' , . p y f g c r l a o e u i d h t n s ; q j k x b m w v z"
+  russian      | "й ц у к е н г ш щ з ф ы в а п р о л д ж я ч с м и т ь б ю ."
+  greek        | "; ς ε ρ τ υ θ ι ο π α σ δ φ γ η ξ κ λ Dead ζ χ ψ ω β ν μ , . /"
+  hebrew       | "/ ' ק ר א ט ו ן ם פ ש ד ג כ ע י ח ל ך ף ז ס ב ה נ מ צ ת ץ ."
+}
+
+test "every keyboard has a key for every trunk, and a Latin letter always plays its own" {
+  keys = each(Keyboard.all).keys.words().list()
+  var reached = List<Text>()
+  for at, code in key_codes.words().list() {
+    letter = letter_of(KeyEvent { key: keys[at], code })
+    if keys[at].lower_ascii().bytes is ['a'..='z'] { expect letter == keys[at].lower_ascii() }
+    reached.push(letter)
+  }
+
+  for trunk in tangle.pile_up(5) { expect reached.has(trunk.letter) }
 }
