@@ -54,9 +54,12 @@ pub fn pointer_gone(event: PointerEvent) {
 pub fn key_down(event: KeyEvent) {
   // A Mac doesn't report the keys that are let go while Command is down.
   if event.meta { holding.let_go_of_all() }
-  if event.ctrl or event.meta or event.alt or event.repeat { return }
+  if event.ctrl or event.meta or event.alt { return }
   trunk = river.trunks.find_where(trunk => trunk.letter == letter_of(event)) else return
+
+  // The repeats of a held key mustn't reach the browser either, where a "/" may start a search.
   event.prevent_default()
+  if event.repeat { return }
   @has_typed = true
   chimes.wake()
   river.ring(trunk)
@@ -65,11 +68,9 @@ pub fn key_down(event: KeyEvent) {
 
 pub fn key_up(event: KeyEvent) { holding.let_go(:key(event.code)) }
 
-// On a keyboard without Latin letters, this goes by where the key is.
+// A key that types no Latin letter goes by where it is.
 fn letter_of(event: KeyEvent) -> Text {
-  (if event.key.size == 1 {
-    event.key
-  } else {
-    event.code.strip_prefix("Key") else ""
-  }).lower_ascii()
+  typed = event.key.lower_ascii()
+  if typed.bytes is ['a'..='z'] { return typed }
+  (event.code.strip_prefix("Key") else "").lower_ascii()
 }
