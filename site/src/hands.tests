@@ -104,3 +104,15 @@ test "every keyboard has a key for every trunk, and a Latin letter always plays 
 
   for trunk in tangle.pile_up(5) { expect reached.has(trunk.letter) }
 }
+
+test "a finger that rests on a trunk's edge rings it once" {
+  tab = open_tab("/")
+  tab.click("Turn the sound on")
+  Point { x, y } = letter_place("u")
+  tab.finger_down(water(), x, y + 12.0)
+  for _ in 0..3 {
+    for offset in [14.0, 11.0] { tab.finger_move(water(), x, y + offset) }
+  }
+
+  expect heard(:ring) == ["E3"]
+}
