@@ -23,3 +23,24 @@ test "a press takes the nearest trunk, if any is near" {
   expect pressed(rungs, Point(50.0, 110.0)) is none
   expect pressed([], Point(50.0, 0.0)) is none
 }
+
+fn rung_along(path: [Point]) -> List<Int> {
+  var rung = List<Int>()
+  for at in 1..path.size { rung += brushed(rungs, Line(path[at - 1], path[at])) }
+  rung
+}
+
+type Tremor = Int where 0 <= it <= 3
+
+test "a pointer that trembles anywhere rings no trunk twice" (tremors: List<(Tremor, Tremor)>) {
+  for x in [-12, 50, 107] {
+    for y in -20..100 {
+      rung = rung_along(tremors.map(((dx, dy)) => Point(F64(x + dx), F64(y + dy))))
+      expect Set.of(rung).size == rung.size
+    }
+  }
+}
+
+test "scrubbing across a trunk rings it on every stroke" {
+  expect rung_along([22.0, 40.0, 58.0, 40.0, 22.0, 58.0].map(y => Point(50.0, y))) == [1, 1, 1]
+}
