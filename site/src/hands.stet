@@ -1,17 +1,16 @@
 // Turns keys, pointers and fingers into notes and holds.
 import ./chimes
-import ./geometry { Line, Point }
+import ./geometry { Point }
 import ./holding
-import ./reach
+import ./reach { Pointer }
 import ./river
 
-// Where each pointer last was on the paper.
-var pointers = Map<Int, Point>()
+var pointers = Map<Int, Pointer>()
 
 pub var has_typed = false
 
 pub live is_over_trunk =
-  @pointers.any((_, point) => reach.pressed(river.targets, point) is not none)
+  @pointers.any((_, pointer) => reach.pressed(river.targets, pointer.place) is not none)
 
 fn place_of(event: PointerEvent) -> Point {
   river.layout.on_paper(Point(event.x, event.y), Point(event.width, event.height))
@@ -23,23 +22,25 @@ pub fn pointer_down(event: PointerEvent) {
   // To a browser, a finger hasn't allowed sound until it's lifted.
   if not event.touch { chimes.wake() }
   place = place_of(event)
-  @pointers[event.id] = place
+  @pointers[event.id] = Pointer { place }
   trunk = reach.pressed(river.targets, place) else return
+  @pointers[event.id] = Pointer { place, touching: [trunk] }
   river.ring(trunk, near: place)
   holding.take_hold(:pointer(event.id), trunk)
 }
 
 pub fn pointer_move(event: PointerEvent) {
   place = place_of(event)
-  move = Line(@pointers.get(event.id) else place, place)
-  @pointers[event.id] = place
   if holding.trunk_in(:pointer(event.id)) is some(held) {
     if not reach.can_press(river.line_of(held), place) { pointer_up(event) }
   }
 
+  edit pointer = @pointers.get_or_insert(event.id, Pointer { place })
+
   // A quicker stroke is a louder one.
-  strength = min(0.5 + move.length() / 80.0, 1.0)
-  for order, trunk in reach.brushed(river.targets, move) {
+  strength = min(0.5 + pointer.place.distance_to(place) / 80.0, 1.0)
+  brushed = pointer.move_to(place, river.targets)
+  for order, trunk in brushed {
     river.ring(trunk, near: place, strength: strength, delay: 0.015 * F64(order))
   }
 }

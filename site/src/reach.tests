@@ -4,9 +4,13 @@ const rungs = List.filled_by(3, trunk => Target {
   line: Line(Point(0.0, 40.0 * F64(trunk)), Point(100.0, 40.0 * F64(trunk))),
 })
 
-fn sweep(from: F64, to: F64) -> List<Int> {
-  brushed(rungs, Line(Point(50.0, from), Point(50.0, to)))
+fn rung_along(path: [Point]) -> List<Int> {
+  var pointer = Pointer { place: path.first() else return [] }, rung = List<Int>()
+  for place in path { rung += pointer.move_to(place, rungs) }
+  rung
 }
+
+fn sweep(from: F64, to: F64) -> List<Int> { rung_along([Point(50.0, from), Point(50.0, to)]) }
 
 test "a quick sweep meets every trunk, in order" {
   expect sweep(-30.0, 120.0) == [0, 1, 2]
@@ -22,12 +26,6 @@ test "a press takes the nearest trunk, if any is near" {
   expect pressed(rungs, Point(50.0, 22.0)) == 1
   expect pressed(rungs, Point(50.0, 110.0)) is none
   expect pressed([], Point(50.0, 0.0)) is none
-}
-
-fn rung_along(path: [Point]) -> List<Int> {
-  var rung = List<Int>()
-  for at in 1..path.size { rung += brushed(rungs, Line(path[at - 1], path[at])) }
-  rung
 }
 
 type Tremor = Int where 0 <= it <= 3
