@@ -143,6 +143,14 @@ class Listening(unittest.TestCase):
         self.assertGreater(long.between(0.5, 1).peak(), AUDIBLE)
         self.assertLess(max(abs(a - b) for a, b in zip(short.left, long.left)), SILENT)
 
+    def test_the_key_that_wakes_paused_sound_is_heard(self):
+        tab = self.open_with_sound("/?freed=cvxzbhfsagdteyquw")
+        tab.pause_sound()
+        tab.wait(8)
+        tab.press("r")
+        tab.wait(0.2)
+        self.assert_sings(tab.finish(), "A2")
+
 
 if __name__ == "__main__":
     unittest.main()
