@@ -1,6 +1,7 @@
 #!/usr/bin/env -S python3 -B
 """Plays the built page in Chromium, and measures the sound that comes out of Web Audio."""
 import os
+import time
 import unittest
 
 from studio.chromium import Tab, open_browser
@@ -150,6 +151,28 @@ class Listening(unittest.TestCase):
         tab.press("r")
         tab.wait(0.2)
         self.assert_sings(tab.finish(), "A2")
+
+    def test_nothing_from_a_pause_is_heard_after_it(self):
+        def play_r(tab):
+            tab.press("r")
+            tab.wait(0.2)
+            return tab.finish().left
+
+        def let_the_eddy_turn(tab):
+            tab.wait(8)
+
+        def brush_and_walk_away(tab):
+            for letter in "qhzw":
+                tab.mouse("mouseMoved", tab.place_of(letter))
+            time.sleep(2)
+
+        unpaused = play_r(self.open_with_sound("/?freed=uyt"))
+        for meanwhile in [let_the_eddy_turn, brush_and_walk_away]:
+            with self.subTest(meanwhile.__name__):
+                tab = self.open_with_sound("/?freed=uyt")
+                tab.pause_sound()
+                meanwhile(tab)
+                self.assertLess(max(abs(a - b) for a, b in zip(play_r(tab), unpaused)), SILENT)
 
 
 if __name__ == "__main__":

@@ -119,13 +119,22 @@ class Tab:
         self.key("keyDown", letter)
         self.key("keyUp", letter)
 
+    def mouse(self, event, place, **details):
+        self.call("Input.dispatchMouseEvent", type=event, **place, **details)
+
     def click(self, label):
-        box = self.evaluate(f"""[...document.querySelectorAll("button")]
-            .find(button => (button.ariaLabel ?? button.textContent) === {json.dumps(label)})
-            .getBoundingClientRect().toJSON()""")
-        middle = {"x": box["x"] + box["width"] / 2, "y": box["y"] + box["height"] / 2}
+        place = self.middle_of("button", label)
         for event in ["mousePressed", "mouseReleased"]:
-            self.call("Input.dispatchMouseEvent", type=event, button="left", clickCount=1, **middle)
+            self.mouse(event, place, button="left", clickCount=1)
+
+    def place_of(self, letter):
+        return self.middle_of(".letter", letter.upper())
+
+    def middle_of(self, selector, label):
+        box = self.evaluate(f"""[...document.querySelectorAll({json.dumps(selector)})]
+            .find(element => (element.ariaLabel ?? element.textContent) === {json.dumps(label)})
+            .getBoundingClientRect().toJSON()""")
+        return {"x": box["x"] + box["width"] / 2, "y": box["y"] + box["height"] / 2}
 
     def notes(self):
         """The note that the page names for each wedged trunk, by its letter."""
