@@ -34,7 +34,7 @@ pub WebAudio is Speaker {
 data Mixer { context: AudioContext, input: GainNode, output: GainNode }
 
 var mixer: Mixer? = none
-var sounds_waiting = 0
+var notes_waiting: List<Sound> = []
 var recordings = Map<(Voice, Note), AudioBuffer>()
 
 action start() {
@@ -42,7 +42,20 @@ action start() {
 
   if @mixer is none and window.supports("AudioContext") { @mixer = new_mixer() }
   context = @mixer?.context else return
-  if context.state != :running { await context.resume() }
+  if context.state == :running { return }
+  await context.resume()
+  for sound in replace(edit @notes_waiting, []) { schedule(sound) }
+}
+
+// While the browser has the sound paused, notes would pile up, and all burst out together. So only
+// the last few wait, and not for long, which is enough for the press that wakes it to be heard.
+action keep_until_woken(sound: Sound) {
+  restart if running
+
+  @notes_waiting.push(sound)
+  if @notes_waiting.size > 3 { _ = @notes_waiting.remove(0) }
+  await sleep(1s)
+  @notes_waiting.clear()
 }
 
 fn new_mixer() -> Mixer {
@@ -85,11 +98,11 @@ fn recording(voice: Voice, note: Note) -> AudioBuffer {
 
 fn schedule(sound: Sound) {
   Mixer { context, input, .. } = @mixer else return
-
-  // While the browser has the sound paused, notes pile up, and would all burst out together. The
-  // first few may wait, so that the press that wakes the sound is heard.
-  @sounds_waiting = if context.state == :running { 0 } else { @sounds_waiting + 1 }
-  if @sounds_waiting > 3 { return }
+  if context.state != :running {
+    // A late knock would be off its beat.
+    if sound.voice == :ring { keep_until_woken(sound) }
+    return
+  }
 
   bar = AudioBufferSourceNode(context, buffer: recording(sound.voice, sound.note))
   time = context.current_time + sound.delay
