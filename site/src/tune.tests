@@ -8,12 +8,14 @@ with test_tabs, Speaker = Listener {}
 
 const stone = Point(275.0, 372.0)
 
+fn transform_of(tab: BrowserTab, target: Str) -> List<F64> {
+  transform = tab.attribute(target, "transform") else panic("no transform")
+  transform.replace("(", " ").replace(")", " ").words().list().filter_map(word => word.to_float())
+}
+
 // A floating trunk's transform begins "translate(X Y)", which is where its butt is.
 fn butt_of(tab: BrowserTab, letter: Str) -> Point {
-  transform =
-    tab.attribute(css(".floater[data-letter={letter}]"), "transform") else panic("no transform")
-  numbers =
-    transform.replace("(", " ").replace(")", " ").words().list().filter_map(word => word.to_float())
+  numbers = transform_of(tab, css(".floater[data-letter={letter}]"))
   Point(numbers[0], numbers[1])
 }
 
@@ -93,4 +95,14 @@ test "the eddy pauses while the tab is hidden, and goes on from where it was" {
   expect butt_of(tab, "u").distance_to(place) < 40.0
   wait(2s)
   expect heard(:knock) == ["E3", "D3", "A2"]
+}
+
+fn swirl_degrees(tab: BrowserTab) -> F64 { transform_of(tab, css("path[transform^=rotate]"))[0] }
+
+test "the water doesn't jump when the first trunk comes loose" {
+  tab = open_tab("/")
+  at_rest = swirl_degrees(tab)
+  tab.key_down("u")
+  expect becomes_true(4s, () => tab.count(css(".floater")) == 1)
+  expect (swirl_degrees(tab) - at_rest).abs() < 10.0
 }
