@@ -106,3 +106,19 @@ test "the water doesn't jump when the first trunk comes loose" {
   expect becomes_true(4s, () => tab.count(css(".floater")) == 1)
   expect (swirl_degrees(tab) - at_rest).abs() < 10.0
 }
+
+test "neither the water nor the logger ever jumps as trunks are freed" {
+  set_time_limit(120s)
+  tab = open_tab(each("/", "/?freed=q"))
+  tab.set_frame_rate(10)
+  for key in ["z", "x"] { tab.key_down(key) }
+  for _ in 0..40 {
+    (degrees, before) = (swirl_degrees(tab), transform_of(tab, css(".logger")))
+    wait(100ms)
+    after = transform_of(tab, css(".logger"))
+    expect 0.0 <= swirl_degrees(tab) - degrees < 10.0
+    expect Point(before[0], before[1]).distance_to(Point(after[0], after[1])) < 60.0
+  }
+
+  expect tab.address().ends_with("zx")
+}
