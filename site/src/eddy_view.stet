@@ -1,5 +1,6 @@
 // Draws the eddy, and the tune that it plays.
 import ./chimes
+import ./current { Current }
 import ./eddy { Floater }
 import ./geometry { Line, Point }
 import ./ink { Ink, Rock }
@@ -27,7 +28,10 @@ pub view EddyView() {
 
 view Swirl() {
   live lines = landscape.swirl(100.0)
-  live degrees = 360.0 * tune.flow.beat / F64(river.log_jam.eddy.circuit())
+
+  // An empty eddy rests where its first trunk will set it going.
+  live beat = if river.is_whole { Current.for_first_trunk().beat } else { tune.flow.beat }
+  live degrees = 360.0 * @beat / F64(river.log_jam.eddy.circuit())
 
   <path d={@lines} opacity="0.2" transform="rotate({@degrees})"/>
 }
