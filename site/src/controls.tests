@@ -88,3 +88,11 @@ test "keys don't play behind the help" {
   tab.press("w")
   expect heard(:ring) == ["C3"]
 }
+
+test "the help opens at its beginning on a phone that's on its side" {
+  tab = open_tab("/")
+  tab.resize(740, 360)
+  tab.click(role(:button, "How to play"))
+  wait(1s)
+  expect tab.bounding_box(css(".help h2")).y >= tab.bounding_box(css(".help")).y
+}
