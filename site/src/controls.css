@@ -2,6 +2,7 @@
 .tools > button { border-radius: 50% }
 .tools, button { pointer-events: auto }
 
+.help h2 { outline: none }
 .help p { margin: 0.7em 0 0; color: var(--ink) }
 .primary { margin-bottom: 0.4rem }
 

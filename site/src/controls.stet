@@ -59,7 +59,7 @@ action copy_link() {
 
 view Help(on.close) {
   <dialog.Dialog class="help" aria-label="How to play" on.close={on.close()}>
-    <h2>"How to play"</h2>
+    <h2 tabindex="-1" autofocus>"How to play"</h2>
     <p>
       <b>"Play. "</b>
       "Brush over the trunks, or type their letters. Each passes its weight on to those that it "
