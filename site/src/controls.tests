@@ -1,4 +1,4 @@
-import test_tabs { css, open_tab, role, wait }
+import test_tabs { BrowserTab, css, open_tab, role, wait }
 import ./helpers { Listener, free, heard, trunk_named }
 import ./speaker { Speaker }
 
@@ -95,4 +95,21 @@ test "the help opens at its beginning on a phone that's on its side" {
   tab.click(role(:button, "How to play"))
   wait(1s)
   expect tab.bounding_box(css(".help h2")).y >= tab.bounding_box(css(".help")).y
+}
+
+// Chromium remembers only fifty addresses, counting the one that's showing.
+fn can_go_back_to(tab: BrowserTab, address: Str) -> Bool {
+  for _ in 1..50 {
+    tab.back()
+    if tab.address() == address { return true }
+  }
+
+  false
+}
+
+test "Back still reaches a tune after fifty new jams" {
+  set_time_limit(120s)
+  tab = open_tab("/?freed=uy")
+  for _ in 0..50 { tab.click("New jam") }
+  expect can_go_back_to(tab, "/?freed=uy")
 }
