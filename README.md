@@ -20,7 +20,8 @@ It's written in Stet, whose pages are experimental. It has been tried only in Ch
 - **Compose.** A freed trunk knocks its last note on the stone every eight seconds. It takes one,
   two or three beats, by its length, and a whole jam fills the circuit.
 - **Keep it.** The address holds the jam and your tune, so you can reload it or send it to a friend.
-  Back undoes "New jam" and "Rebuild this jam".
+  Back undoes "New jam" and "Rebuild this jam". After ten untouched jams in a row, each new one
+  replaces the last, so that your latest tune doesn't drop out of the browser's history.
 
 A trunk bears its own weight, and an even share of the load of each trunk that lodged across it
 later. One with nothing left to lean on runs aground on a rock, so nothing ever collapses. Notes go

@@ -10,6 +10,9 @@ import ./speaker { Sound }
 import ./stage
 import ./tangle
 
+// A browser forgets all but its last fifty addresses, and a tune is kept nowhere else.
+const most_steps_back_to_a_tune = 10
+
 pub live seed = address.read_seed(router.query("jam") else "")
 pub live trunks = tangle.pile_up(@seed)
 live freed = address.read_order(router.query("freed") else "", @trunks)
@@ -25,6 +28,8 @@ pub var layout = layout_for_window()
 
 // The slides that haven't been heard yet, by their trunks.
 var waiting_slides = Map<Int, Slide>()
+
+var jams_since_a_tune = 0
 
 pub fn line_of(trunk: Int) -> Line { @layout.line_of(@trunks[trunk]) }
 pub fn grip_of(trunk: Int) -> Point { line_of(trunk).at(@trunks[trunk].grip) }
@@ -83,7 +88,13 @@ pub fn find_another() { open((@seed + 1 + Random.below(99_999)) % 100_000) }
 
 // The browser's Back button returns to the jam that was left, with its tune.
 fn open(jam_seed: Int) {
-  router.push("?jam={jam_seed}")
+  @jams_since_a_tune = if @is_whole { @jams_since_a_tune + 1 } else { 1 }
+  if @jams_since_a_tune <= most_steps_back_to_a_tune {
+    router.push("?jam={jam_seed}")
+  } else {
+    router.replace("?jam={jam_seed}")
+  }
+
   begin_visit()
 }
 
