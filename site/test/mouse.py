@@ -1,5 +1,6 @@
 #!/usr/bin/env -S python3 -B
 """Holds a trunk in Chromium with several mouse buttons at once, which a page test can't do."""
+import itertools
 import os
 import unittest
 
@@ -29,6 +30,12 @@ class Mouse(unittest.TestCase):
 
     def test_letting_go_counts_while_the_right_button_is_down(self):
         self.assertFalse(self.frees_a_trunk(["left", "right", "left"]))
+
+    def test_a_hold_lasts_just_while_the_left_button_is_down(self):
+        for then in itertools.product(BUTTONS, repeat=2):
+            buttons = ["left", *then]
+            with self.subTest(buttons):
+                self.assertEqual(self.frees_a_trunk(buttons), buttons.count("left") % 2 == 1)
 
 
 if __name__ == "__main__":
