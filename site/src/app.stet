@@ -28,6 +28,7 @@ view Page() {
       on.pointerdown={hands.pointer_down(event)}
       on.pointermove={hands.pointer_move(event)}
       on.pointerup={hands.pointer_up(event)}
+      on.mouseup={hands.mouse_up(event)}
       on.contextmenu={event.prevent_default()}
       on.pointerleave={hands.pointer_gone(event)}
       on.pointercancel={hands.pointer_gone(event)}

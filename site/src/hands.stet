@@ -1,7 +1,7 @@
 // Turns keys, pointers and fingers into notes and holds.
 import ./chimes
 import ./geometry { Point }
-import ./holding
+import ./holding { Hand }
 import ./reach { Pointer }
 import ./river
 
@@ -16,6 +16,10 @@ fn place_of(event: PointerEvent) -> Point {
   river.layout.on_paper(Point(event.x, event.y), Point(event.width, event.height))
 }
 
+fn hand_of(event: PointerEvent) -> Hand {
+  if event.touch or event.pen { :pointer(event.id) } else { :mouse }
+}
+
 pub fn pointer_down(event: PointerEvent) {
   if event.button != 0 { return }
 
@@ -26,12 +30,12 @@ pub fn pointer_down(event: PointerEvent) {
   trunk = reach.pressed(river.targets, place) else return
   @pointers[event.id] = Pointer { place, touching: [trunk] }
   river.ring(trunk, near: place)
-  holding.take_hold(:pointer(event.id), trunk)
+  holding.take_hold(hand_of(event), trunk)
 }
 
 pub fn pointer_move(event: PointerEvent) {
   place = place_of(event)
-  if holding.trunk_in(:pointer(event.id)) is some(held) {
+  if holding.trunk_in(hand_of(event)) is some(held) {
     if not reach.can_press(river.line_of(held), place) { pointer_up(event) }
   }
 
@@ -45,7 +49,12 @@ pub fn pointer_move(event: PointerEvent) {
   }
 }
 
-pub fn pointer_up(event: PointerEvent) { holding.let_go(:pointer(event.id)) }
+pub fn pointer_up(event: PointerEvent) { holding.let_go(hand_of(event)) }
+
+// There's no pointerup while another of the mouse's buttons is down.
+pub fn mouse_up(event: PointerEvent) {
+  if event.button == 0 { holding.let_go(:mouse) }
+}
 
 pub fn pointer_gone(event: PointerEvent) {
   pointer_up(event)

@@ -8,7 +8,7 @@ import ./tune
 // A press that's shorter than this is only a note.
 const tap_seconds = 0.3
 
-pub type Hand = key(code: Text) | pointer(id: Int)
+pub type Hand = key(code: Text) | mouse | pointer(id: Int)
 data Hold { hand: Hand, trunk: Int, seconds: F64 = 0.0 }
 
 // The oldest comes first.
