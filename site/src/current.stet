@@ -30,6 +30,8 @@ pub fn Current.launch(edit self, trunk: Int) {
     other == trunk or identical(@arrivals.get(other), old @arrivals.get(other))
   }
 
+  claim identical(@arrivals.get(trunk), some(@beat + beats_adrift))
+
   @arrivals[trunk] = @beat + beats_adrift
 }
 
@@ -42,6 +44,9 @@ spec fn Current.has_arrived(self, trunk: Int, beat: Int) -> Bool {
 }
 
 pub fn Current.advance(edit self, seconds: F64, eddy: Eddy) -> List<Knock> {
+  // The clock can't stand still, which would leave no beat due.
+  claim identical(@beat, old @beat + seconds / seconds_in_a_beat)
+
   // It deals with every beat that has come due, and no others. The next call goes on from there.
   claim @next_beat >= old @next_beat and not (F64(@next_beat) <= @beat + beats_of_notice)
   claim every beat in old @next_beat..@next_beat { F64(beat) <= @beat + beats_of_notice }

@@ -17,6 +17,11 @@ pub type Eddy { pub readonly floaters: List<Floater>, beats_filled: Int }
   claim every later in 0..@floaters.size {
     every earlier in 0..later { @floaters[earlier].start < @floaters[later].start }
   }
+  // Each takes just its own beats, with no gap before the next.
+  claim every later in 1..@floaters.size {
+    @floaters[later].start == @floaters[later - 1].start + @floaters[later - 1].beats
+  }
+  claim @beats_filled == if @floaters.last() is some(last) { last.start + last.beats } else { 0 }
 
 pub fn Eddy.new() -> Eddy { Eddy { floaters: [], beats_filled: 0 } }
 
@@ -31,7 +36,12 @@ pub fn Eddy.add(edit self, trunk: Int, note: Note, beats: Beats) {
 pub fn Eddy.trunks(self) -> List<Int> { @floaters.map(floater => floater.trunk) }
 
 // How many beats one circuit takes. It would widen for a jam that didn't fit.
-pub fn Eddy.circuit(self) -> Int { max(beats_in_a_circuit, @beats_filled) }
+pub fn Eddy.circuit(self) -> Int {
+  // The tune keeps its pace as it grows.
+  claim if @beats_filled <= 32 { result == 32 }
+
+  max(beats_in_a_circuit, @beats_filled)
+}
 
 // The trunk that knocks on a beat, where beats are counted on through every circuit.
 pub fn Eddy.knock_on(self, beat: Int) -> Floater? {

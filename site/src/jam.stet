@@ -60,8 +60,14 @@ pub proof fn a_note_changes_only_with_its_load(before: Jam, after: Jam, id: Int)
 
 // What a trunk bore just before it was freed.
 pub fn Jam.last_load(self, id: Int) -> Int {
+  // A freed trunk is shaded by this load, so its ink agrees with the note that it knocks.
+  claim every floater in @eddy.floaters {
+    if floater.trunk == id { floater.note == note_for(result) }
+  }
+
   order = @eddy.trunks()
-  after_freeing(@timbers, order[..order.find(id) else order.size]).load(id)
+  turn = order.find(id) else panic("only a freed trunk has a last load")
+  weigh(@timbers, order[..turn])[id].load
 }
 
 // Moves a trunk from the jam to the eddy. Returns false if it wasn't in the jam.

@@ -60,6 +60,15 @@ pub proof fn more_load_is_never_lower_or_paler(less: Size, more: Size) {
   claim darkness(less) <= darkness(more)
 }
 
+// A change of load that's large enough is always seen and heard, short of the scale's two ends.
+pub proof fn much_more_load_is_darker_and_higher(less: Size, more: Size) {
+  require more <= 2300
+  claim if more >= less + 100 { darkness(less) < darkness(more) }
+  claim if less >= 120 and 3 * more >= 4 * less {
+    note_for(less).semitone < note_for(more).semitone
+  }
+}
+
 // The eye and the ear agree.
 pub proof fn a_darker_trunk_is_never_lower(a: Size, b: Size) {
   claim if darkness(a) > darkness(b) { note_for(a).semitone >= note_for(b).semitone }
