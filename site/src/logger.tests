@@ -1,3 +1,7 @@
+import random
+import ./stage
+import ./tangle
+
 const home = Point(0.0, 0.0)
 
 // He stands a quarter of the way along it, which is a walk of one second.
@@ -27,4 +31,17 @@ test "with nothing held, he strolls home from where he is" {
   expect logger.spend(1.0, none) is none and logger.pose().place.x.round() == 160.0
   expect logger.pose().faces_left and not logger.is_home()
   expect logger.spend(60.0, none) is none and logger.is_home() and logger.pose().place == home
+}
+
+test "he can clear any jam in any order, and no trunk takes him long" (seed: u32, is_tall: Bool) {
+  layout = if is_tall { stage.tall } else { stage.wide }
+  trunks = tangle.pile_up(seed)
+  all = List.filled_by(trunks.size, trunk => Target { trunk, line: layout.line_of(trunks[trunk]) })
+  var rng = random.new(seed), logger = Logger(layout.logger_home())
+  order = rng.sample(all, all.size)
+  for done, held in order {
+    expect reach.pressed(order[done..], held.line.at(trunks[held.trunk].grip)) == held.trunk
+    expect logger.work(0.0, held, order[done..], layout.logger_home()) is none
+    expect logger.work(2.65, held, order[done..], layout.logger_home()) == held.trunk
+  }
 }
