@@ -12,9 +12,31 @@ It's written in Stet, whose pages are experimental. It has been tried only in Ch
     slow/sent_jams.sh    # takes a minute or more; run it if tangle, geometry or Stet has changed
     stet release         # writes the site to site/dist
 
+## Questions for the owner
+
+Changing any of the first three would change the tunes of links that have been sent, so it would
+need a new kind of address. The figures are from the first 5,000 jams.
+
+1. **Should every freeing retune something?** Weight passes only one way, and a trunk that loses its
+   last support runs aground with the same load. So in a random order, 17% of the freeings that have
+   a neighbor change no note. In the first jam that goes for X, and for C, which bears the most.
+   Trunks could press on each other both ways instead.
+2. **Should pitch and ink go on rising past 2,300 kg?** The spec sets no limit. 71% of jams start
+   with a trunk at it, and 20% with two or more, which sound and look alike. Loads reach 4,663 kg,
+   which three more notes would cover.
+3. **Should a tip that rests in another trunk's ink pass weight?** Only trunks whose center lines
+   cross do. 71% of jams have a pair that look joined and aren't, like A and X in the first.
+4. **Should the eddy play on in a hidden tab?** It pauses, though the spec says "every circuit".
+5. **Should tunes be saved on the device?** They're only in the address and the browser's history.
+   So going Back from a tune and then pressing "New jam" loses it, and no freeing can be undone.
+6. **Should a damaged link say so?** `?jam=812.&freed=uy` quietly plays those letters on the first
+   jam, which is another tune.
+7. **Should the keys play softly too?** A slow pointer does, but a key is always at full strength.
+
 ## How to play
 
 - **Play.** Turn the sound on. Brush the trunks with a pointer or a finger, or type their letters.
+  A key that types no Latin letter plays the trunk that it would on an English keyboard.
 - **Retune.** Hold a trunk, or its key, for up to three seconds, while the logger walks out and
   levers it loose. If you let go early, it stays.
 - **Compose.** A freed trunk knocks its last note on the stone every eight seconds. It takes one,
@@ -36,13 +58,14 @@ These are proved, for every jam. The files are in site/src.
 |-|-|
 | Every note is in A minor pentatonic, and no two are a semitone or a tritone apart. | scale.stet |
 | More load never gives a lower note or paler ink, and darker ink never goes with a lower note. | scale.stet |
+| Up to 2,300 kg, another 100 kg always gives darker ink. From 120 kg to there, a third more load always gives a higher note. | scale.stet |
 | A wedged trunk bears exactly its own weight and an even share, to the kilogram, from each trunk that leans on it. No weight passes to a trunk that isn't touched. | loads.stet |
 | A trunk is aground just when it has no support, and the rocks bear exactly what the jam weighs. | loads.stet |
 | A freeing changes a wedged trunk's load only if one that leaned on it has gone, has lost a support, or has had its own load changed. A heap that no wedged trunks join to the freed one keeps all its loads. | shifts.stet |
 | A trunk sings the note for its load, so it changes note only when its load changes. Each trunk that changes gets a slide, which goes the way its load went. | jam.stet |
 | Any wedged trunk can be freed, and no other goes with it. So any order clears the jam, which counts as cleared only when every trunk has gone. | jam.stet |
-| A freed trunk joins the end of the eddy with its last note, and the trunks before it don't change. That holds too for a jam that's rebuilt from a link's order. | jam.stet |
-| Each trunk in the eddy has exactly one beat in every circuit, in the order they were freed. | eddy.stet |
+| A freed trunk joins the end of the eddy with its last note, and the trunks before it don't change. That holds too for a jam that's rebuilt from a link's order. The load that it's shaded by has that same note. | jam.stet |
+| Each trunk in the eddy has exactly one beat in every circuit, in the order they were freed. Each follows the one before by that one's length in beats, and a circuit is 32 beats for any tune that fits. | eddy.stet |
 | The eddy's clock hands out each knock that's due once, in order, and none for a trunk that's still drifting down. Once all have arrived they take turns in the order they were freed, however the frames fall. | current.stet |
 
 The proofs stop here:
@@ -51,7 +74,8 @@ The proofs stop here:
   weight is positive, and that no trunk lists another twice.
 - The claims that use a trunk's load assume that working it out doesn't overflow.
 - They're about notes and beats, and not about hertz or seconds.
-- None covers a view, a handler or a task, or the code that calls Web Audio.
+- None covers a view, a handler or a task, or the code that calls Web Audio. The compiler does keep
+  that code to speaker.stet.
 
 These are only tested:
 
@@ -66,10 +90,12 @@ These are only tested:
   native code, while the five links are played on the page.
 - That the eddy pauses in a hidden tab, and moves on by at most one beat when the tab comes back.
 - That a trunk meets the stone as it sounds, and is never first heard before one freed earlier.
-- That trunks touch where they're drawn crossing.
-- That the page draws, names and plays what the rules give it.
-- Brushing, holding and interrupted holds. It's proved only that the logger frees no trunk but the
-  one that he's told is held.
+- That trunks touch where their center lines cross.
+- That the page draws, names and plays what the rules give it, and that a trunk that's played just
+  after a freeing never goes back to its old note.
+- That eight keyboard layouts each reach every trunk, and that Back reaches the latest tune.
+- Brushing, holding and interrupted holds, and that the logger can clear a jam. It's proved only
+  that he frees no trunk but the one that he's told is held.
 - That a jam fills the circuit, and that each of the first sixty starts with six notes or more.
 
 ## Stet's parts
