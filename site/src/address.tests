@@ -1,5 +1,5 @@
-import test_tabs { open_tab, wait }
-import ./helpers { Listener, heard }
+import test_tabs { css, open_tab, wait }
+import ./helpers { Listener, fresh_jam, heard, may_differ, notice, score, trunk_named }
 import ./speaker { Speaker }
 
 expect read_seed("812") == 812
@@ -60,4 +60,35 @@ test "a link that has been sent keeps its notes, its rhythm and its tempo"
   set_time_limit(120s)
   (link, tune) = each(sent_links)
   expect tune_of(link) == tune
+}
+
+test "a link whose jam is damaged opens the first jam whole, and says so"
+    with test_tabs, Speaker = Listener {} {
+  tab = open_tab(each("/?jam=812.&freed=uy", "/?jam=&freed=uy", "/?jam=4294967296&freed=uy"))
+  tab.click("Turn the sound on")
+  expect tab.count(css(".trunk")) == 18
+  expect tab.name_of(trunk_named("t")) == "Trunk T bears 1,103 kg and sings A4"
+  wait(1m)
+  expect score(tab) == "" and heard(:knock).is_empty()
+  expect notice(tab) == fresh_jam
+}
+
+test "a link whose letters are damaged plays the rest of them, and says so" with test_tabs {
+  (letters, tune) = each(("uypt", "D3 D3 E3"), ("uyut", "D3 D3 E3"), ("UY", ""))
+  tab = open_tab("/?jam=812&freed={letters}")
+  expect score(tab) == tune
+  expect notice(tab) == may_differ
+}
+
+test "a link isn't damaged by a part that's left out, or by an extra one" with test_tabs {
+  (link, tune) = each(
+    ("/?jam=812&freed=uy&utm_source=mail", "D3 D3"),
+    ("/?freed=uy", "E3 D3"),
+    ("/?jam=812&freed=", ""),
+    ("/?jam=4294967295", ""),
+    ("/", ""),
+  )
+  tab = open_tab(link)
+  expect score(tab) == tune
+  expect notice(tab) == ""
 }

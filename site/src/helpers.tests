@@ -42,3 +42,11 @@ pub fn free(tab: BrowserTab, letter: Str) {
   wait(3500ms)
   tab.key_up(letter)
 }
+
+pub const fresh_jam = "This link is damaged, so here is a fresh jam."
+pub const may_differ = "Part of this link is damaged, so the tune may differ."
+
+// What the page says about its link, which is "" if it says nothing.
+pub fn notice(tab: BrowserTab) -> Text { tab.texts(css(".notice p")).join("") }
+
+pub fn score(tab: BrowserTab) -> Text { tab.texts(css(".score li")).join(" ") }
