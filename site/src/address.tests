@@ -1,5 +1,6 @@
-import test_tabs { css, open_tab, wait }
+import test_tabs { BrowserTab, css, open_tab, wait }
 import ./helpers { Listener, fresh_jam, heard, may_differ, notice, score, trunk_named }
+import ./jam { after_freeing }
 import ./speaker { Speaker }
 
 expect read_seed("812") == 812
@@ -91,4 +92,67 @@ test "a link isn't damaged by a part that's left out, or by an extra one" with t
   tab = open_tab(link)
   expect score(tab) == tune
   expect notice(tab) == ""
+}
+
+type JamPart =
+  | left_out
+  | number(u32)
+  | too_large(u32)
+  | negative(u32)
+  | smudged(u32, Smudge)
+  | empty
+
+type LetterPart = q | u | y | b | stray(Smudge)
+
+table Smudge | text: Str {
+  full_stop  | "."
+  bracket    | ")"
+  space      | "%20"
+  cut_escape | "%"
+  bad_byte   | "%FF"
+  accent     | "%C3%A9"
+  capital    | "U"
+  no_trunk   | "p"
+}
+
+table written(jam: JamPart) -> Text {
+  :left_out                => ""
+  :number(number)          => "jam={number}&"
+  :too_large(excess)       => "jam={4_294_967_296 + Int(excess)}&"
+  :negative(excess)        => "jam={-1 - Int(excess)}&"
+  :smudged(number, smudge) => "jam={number}{smudge.text}&"
+  :empty                   => "jam=&"
+}
+
+test "any link plays exactly what it names, or says how it's damaged" (
+  jam: JamPart,
+  parts: List<LetterPart>,
+) with test_tabs {
+  set_time_limit(120s)
+  letters = parts.map(part => if part is :stray(smudge) { "{smudge.text}" } else { "{part.name}" })
+  tab = open_tab("/?{written(jam)}freed={letters.join("")}")
+
+  var kept = List<Text>()
+  for part in parts {
+    if part is not :stray(_) and not kept.has(part.name) { kept.push(part.name) }
+  }
+
+  warning = if kept == letters { "" } else { may_differ }
+  match jam {
+    :left_out => expect_page(tab, 5, kept, warning)
+    :number(seed) => expect_page(tab, seed, kept, warning)
+    else => expect_page(tab, 5, [], fresh_jam)
+  }
+}
+
+fn expect_page(tab: BrowserTab, seed: Int, freed: [Text], warning: Str) {
+  trunks = tangle.pile_up(seed)
+  order = freed.filter_map(letter => trunks.find_where(trunk => trunk.letter == letter))
+  named = after_freeing(tangle.timbers(trunks), order)
+  expect notice(tab) == warning
+  expect score(tab) == named.eddy.floaters.map(floater => floater.note.label).join(" ")
+  for id in named.wedged() {
+    expect tab.name_of(trunk_named(trunks[id].letter))
+      .contains(" {named.load(id).with_commas()} kg")
+  }
 }
