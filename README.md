@@ -50,6 +50,21 @@ later. One with nothing left to lean on runs aground on a rock, so nothing ever 
 in steps, so a small change of load may leave one as it was. Pitch and darkness both stop rising at
 2,300 kg. The eddy pauses while the tab is hidden.
 
+## Damaged links
+
+An address such as `?jam=812&freed=uy` names a jam, and the trunks that were freed, in order.
+
+| If | The page | And says |
+|-|-|-|
+| the jam is empty, or isn't a whole number from 0 to 4,294,967,295 | opens the first jam whole | "This link is damaged, so here is a fresh jam." |
+| anything among the letters is a repeat, or no trunk's small letter | skips it, and plays the rest | "Part of this link is damaged, so the tune may differ." |
+
+An address with no jam means the first one. That isn't damage, and nor is an empty list of letters,
+or an extra part such as `utm_source=mail`. A second `jam` or `freed` counts as an extra part.
+
+The notice stays until it's dismissed, a trunk is freed, or the page turns to an undamaged address.
+Coming back to a damaged one shows it again.
+
 ## The rules
 
 These are proved, for every jam. The files are in site/src.
@@ -102,3 +117,5 @@ These are only tested:
 
 The page uses the starter's look, icons, dialog, tooltips and toasts. It leaves out
 widgets/shortcuts, which runs a command when a key goes down, since these keys are held and let go.
+The notice of a damaged link isn't a toast, since toasts float over the page and pile up, and the
+notice has to keep clear of the trunks, the hint and the score.

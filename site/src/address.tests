@@ -12,7 +12,7 @@ test "a jam's number reads back as it was written" (seed: u32) {
 
 test "an order reads back as it was written, without what's strange in it" {
   trunks = tangle.pile_up(3)
-  expect write_order(read_order("zé1pqa", trunks), trunks) == "zqa"
+  expect write_order(read_tune("3", "zé1pqa", trunks).order, trunks) == "zqa"
 }
 
 // What these links played when the page was first published, with a word for each quarter of a

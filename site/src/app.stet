@@ -1,6 +1,6 @@
 import ./chime_view { Chimes }
 import ./chimes
-import ./controls { Ending, Hint, Reading, Toolbar }
+import ./controls { Ending, Hint, Notice, Reading, SoundButton, Toolbar }
 import ./eddy_view { EddyView, Score }
 import ./hands
 import ./holding
@@ -45,6 +45,6 @@ view Page() {
       <Toolbar/>
     </header>
     if river.log_jam.is_cleared() { <Ending/> }
-    <footer><Hint/><Score/></footer>
+    <footer><SoundButton/><Notice/><Hint/><Score/></footer>
   </main>
 }

@@ -9,6 +9,24 @@
 .hint, .reading, .ending p { color: var(--soft-ink); font-style: italic }
 .hint { margin: 0.5em 0 0; font-size: clamp(0.85rem, 2.5vmin, 1.25rem) }
 
+.notice {
+  display: flex;
+  align-items: center;
+  width: fit-content;
+  margin-inline: auto;
+  padding-left: 0.6em;
+  border: 1px solid var(--vermilion);
+  border-radius: var(--radius);
+  background: var(--paper);
+  color: var(--ink);
+  font-size: clamp(0.85rem, 2.1vmin, 1.1rem);
+  line-height: 1.2;
+  text-align: start;
+}
+
+.notice p { margin: 0.2em 0; color: inherit }
+.notice button { flex: none }
+
 .reading {
   position: absolute;
   margin: 0;

@@ -4,6 +4,7 @@ import icons { Icon }
 import widgets/dialog
 import widgets/toasts
 import widgets/tooltips
+import ./address { Damage }
 import ./chimes
 import ./holding
 import ./river
@@ -79,13 +80,49 @@ view Help(on.close) {
   </dialog.Dialog>
 }
 
-// Says what to try next, until a trunk has been freed.
-pub view Hint() {
+pub view SoundButton() {
   if not chimes.is_awake {
     <button class="primary" on.click={chimes.wake()}>
       <Icon name={icons.volume_2}/>"Turn the sound on"
     </button>
   }
+}
+
+table warning_for(damage: Damage) -> Str {
+  :jam     => "This link is damaged, so here is a fresh jam."
+  :letters => "Part of this link is damaged, so the tune may differ."
+}
+
+// Says that the address is damaged. Freeing a trunk writes a new one, which ends the notice.
+pub view Notice() {
+  var dismissed_visit: Int? = none
+  var is_settled = false
+
+  // A screen reader may pass over an alert that comes with the page, so its words are drawn again.
+  task settle {
+    await sleep(1s)
+    @is_settled = true
+  }
+
+  fn dismiss() {
+    @dismissed_visit = river.visit
+    Window.focus("river")
+  }
+
+  <div class="notice-place" role="alert">
+    if river.damage is some(damage) and @dismissed_visit != river.visit {
+      <div class="notice" key={river.visit}>
+        <p key={@is_settled}>{warning_for(damage)}</p>
+        <button class="ghost icon" aria-label="Dismiss" on.click={dismiss()}>
+          <Icon name={icons.x}/>
+        </button>
+      </div>
+    }
+  </div>
+}
+
+// Says what to try next, until a trunk has been freed.
+pub view Hint() {
   if river.is_whole {
     <p class="hint">
       if holding.worker.trunk is none {

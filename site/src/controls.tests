@@ -1,5 +1,5 @@
 import test_tabs { BrowserTab, css, open_tab, role, wait }
-import ./helpers { Listener, free, heard, trunk_named }
+import ./helpers { Listener, free, fresh_jam, heard, may_differ, notice, score, trunk_named }
 import ./speaker { Speaker }
 
 with test_tabs, Speaker = Listener {}
@@ -142,4 +142,39 @@ test "a tune that's begun after a long search is kept too" {
   for _ in 0..2 { tab.click(role(:button, "New jam")) }
   for _ in 0..2 { tab.back() }
   expect tab.address() == tune and tune.ends_with("&freed=z")
+}
+
+test "the notice is an alert, which stays through playing and goes when a trunk is freed" {
+  (link, warning, tune, address) = each(
+    ("/?jam=812.&freed=uy", fresh_jam, "A4", "/?jam=5&freed=t"),
+    ("/?jam=812&freed=uyu", may_differ, "D3 D3 E3", "/?jam=812&freed=uyt"),
+  )
+  tab = open_tab(link)
+  tab.press("t")
+  wait(2s)
+  expect tab.has_text(role(:alert), warning)
+  free(tab, "t")
+  expect notice(tab) == "" and score(tab) == tune
+  expect tab.address() == address
+}
+
+test "the notice follows the address, and can be dismissed" {
+  tab = open_tab("/?jam=x")
+  tab.click(role(:button, "New jam"))
+  expect notice(tab) == ""
+  tab.back()
+  expect notice(tab) == fresh_jam
+  tab.click("Dismiss")
+  tab.press("t")
+  wait(2s)
+  expect notice(tab) == "" and heard(:ring) == ["A4"]
+}
+
+test "a dismissed notice is shown again when its address is" {
+  tab = open_tab("/?jam=812&freed=uyp")
+  tab.click("Dismiss")
+  tab.click(each("Rebuild this jam", "New jam"))
+  expect notice(tab) == ""
+  tab.back()
+  expect notice(tab) == may_differ
 }

@@ -13,10 +13,11 @@ import ./tangle
 // A browser forgets all but its last fifty addresses, and a tune is kept nowhere else.
 const most_steps_back_to_a_tune = 10
 
-pub live seed = address.read_seed(router.query("jam") else "")
+pub live seed = address.read_seed(router.query("jam"))
 pub live trunks = tangle.pile_up(@seed)
-live freed = address.read_order(router.query("freed") else "", @trunks)
-pub live log_jam = jam.after_freeing(tangle.timbers(@trunks), @freed)
+live freed = address.read_tune(router.query("jam"), router.query("freed") else "", @trunks)
+pub live damage = @freed.damage
+pub live log_jam = jam.after_freeing(tangle.timbers(@trunks), @freed.order)
 pub live is_whole = @log_jam.eddy.floaters.is_empty()
 pub live targets = @log_jam.wedged().map(trunk => Target { trunk, line: line_of(trunk) })
 

@@ -82,12 +82,12 @@ class Browser:
 
 
 class Tab:
-    def __init__(self, browser, address):
+    def __init__(self, browser, address, first_script=RECORDER):
         target = browser.call("Target.createTarget", url="about:blank")["targetId"]
         session = browser.call("Target.attachToTarget", targetId=target, flatten=True)["sessionId"]
         self.call = functools.partial(browser.call, session=session)
         self.call("Page.enable")
-        self.call("Page.addScriptToEvaluateOnNewDocument", source=RECORDER)
+        self.call("Page.addScriptToEvaluateOnNewDocument", source=first_script)
         self.call("Page.navigate", url=browser.site + address)
         deadline = time.monotonic() + 60
         while not self.evaluate("!!document.querySelector('#river')"):
