@@ -178,3 +178,10 @@ test "a dismissed notice is shown again when its address is" {
   tab.back()
   expect notice(tab) == may_differ
 }
+
+test "a damaged link is copied without its damage" {
+  tab = open_tab(each("/?jam=812&freed=uypt", "/?jam=812&freed=uyut"))
+  tab.click("Copy a link")
+  expect (tab.copied() else "").ends_with("/?jam=812&freed=uyt")
+  expect notice(tab) == may_differ
+}
