@@ -124,10 +124,10 @@ table written(jam: JamPart) -> Text {
   :empty                   => "jam=&"
 }
 
-test "any link plays exactly what it names, or says how it's damaged" (
+test "any link plays exactly what it names, or says how it's damaged, and its copy is undamaged" (
   jam: JamPart,
   parts: List<LetterPart>,
-) with test_tabs {
+) with test_tabs, Speaker = Listener {} {
   set_time_limit(120s)
   letters = parts.map(part => if part is :stray(smudge) { "{smudge.text}" } else { "{part.name}" })
   tab = open_tab("/?{written(jam)}freed={letters.join("")}")
@@ -137,12 +137,18 @@ test "any link plays exactly what it names, or says how it's damaged" (
     if part is not :stray(_) and not kept.has(part.name) { kept.push(part.name) }
   }
 
-  warning = if kept == letters { "" } else { may_differ }
-  match jam {
-    :left_out => expect_page(tab, 5, kept, warning)
-    :number(seed) => expect_page(tab, seed, kept, warning)
-    else => expect_page(tab, 5, [], fresh_jam)
+  var seed = 5, warning = if kept == letters { "" } else { may_differ }
+  if jam is :number(number) {
+    seed = number
+  } else if jam != :left_out {
+    kept.clear()
+    warning = fresh_jam
   }
+
+  expect_page(tab, seed, kept, warning)
+  tab.click("Copy a link")
+  tab.visit(tab.copied()?.strip_prefix("https://page.test") else panic("no link was copied"))
+  expect_page(tab, seed, kept, "")
 }
 
 fn expect_page(tab: BrowserTab, seed: Int, freed: [Text], warning: Str) {
