@@ -65,6 +65,9 @@ or an extra part such as `utm_source=mail`. A second `jam` or `freed` counts as 
 The notice stays until it's dismissed, a trunk is freed, or the page turns to an undamaged address.
 Coming back to a damaged one shows it again.
 
+"Copy a link" writes a new link for the jam and tune that are on the page, with no damage and no
+extra parts. If the browser won't copy it and the address is damaged, the page shows the link.
+
 ## The rules
 
 These are proved, for every jam. The files are in site/src.

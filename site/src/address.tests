@@ -1,3 +1,4 @@
+import random
 import test_tabs { BrowserTab, css, open_tab, wait }
 import ./helpers { Listener, fresh_jam, heard, may_differ, notice, score, trunk_named }
 import ./jam { after_freeing }
@@ -13,6 +14,13 @@ test "a jam's number reads back as it was written" (seed: u32) {
 test "an order reads back as it was written, without what's strange in it" {
   trunks = tangle.pile_up(3)
   expect write_order(read_tune("3", "zé1pqa", trunks).order, trunks) == "zqa"
+}
+
+test "no tune that the page writes is called damaged" (seed: u32, shuffle: u32, count: u8) {
+  trunks = tangle.pile_up(seed)
+  var rng = random.new(shuffle)
+  order = rng.sample(List.filled_by(18, id => id), count % 19)
+  expect read_tune("{seed}", write_order(order, trunks), trunks) == Tune { order, damage: none }
 }
 
 // What these links played when the page was first published, with a word for each quarter of a
@@ -75,7 +83,7 @@ test "a link whose jam is damaged opens the first jam whole, and says so"
 }
 
 test "a link whose letters are damaged plays the rest of them, and says so" with test_tabs {
-  (letters, tune) = each(("uypt", "D3 D3 E3"), ("uyut", "D3 D3 E3"), ("UY", ""))
+  (letters, tune) = each(("uypt", "D3 D3 E3"), ("uyut", "D3 D3 E3"), ("UY", ""), ("%bb", ""))
   tab = open_tab("/?jam=812&freed={letters}")
   expect score(tab) == tune
   expect notice(tab) == may_differ
@@ -102,7 +110,8 @@ type JamPart =
   | smudged(u32, Smudge)
   | empty
 
-type LetterPart = q | u | y | b | stray(Smudge)
+// None of these letters is a hex digit, which would complete a cut escape.
+type LetterPart = q | u | y | z | stray(Smudge)
 
 table Smudge | text: Str {
   full_stop  | "."
@@ -147,8 +156,8 @@ test "any link plays exactly what it names, or says how it's damaged, and its co
 
   expect_page(tab, seed, kept, warning)
   tab.click("Copy a link")
-  tab.visit(tab.copied()?.strip_prefix("https://page.test") else panic("no link was copied"))
-  expect_page(tab, seed, kept, "")
+  tune = if kept.is_empty() { "" } else { "&freed={kept.join("")}" }
+  expect tab.copied() == "https://page.test/?jam={seed}{tune}"
 }
 
 fn expect_page(tab: BrowserTab, seed: Int, freed: [Text], warning: Str) {

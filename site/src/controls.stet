@@ -51,10 +51,13 @@ fn rebuild() {
 action copy_link() {
   skip if running
 
-  if await Clipboard.write(window.location.href) {
+  link = "{window.origin}{window.location.pathname}{river.query_for(river.log_jam)}"
+  if await Clipboard.write(link) {
     toasts.show("Copied. The link opens this jam and its tune.")
-  } else {
+  } else if river.damage is none {
     toasts.show("This browser wouldn't copy it. The address bar has the same link.", kind: :error)
+  } else {
+    toasts.show("This browser wouldn't copy it. The link is {link}", kind: :error, duration: 0s)
   }
 }
 

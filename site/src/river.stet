@@ -4,7 +4,7 @@ import ./address
 import ./brush
 import ./chimes
 import ./geometry { Line, Point }
-import ./jam { Slide }
+import ./jam { Jam, Slide }
 import ./reach { Target }
 import ./speaker { Sound }
 import ./stage
@@ -66,7 +66,12 @@ pub fn free(trunk: Int) {
   if not after.free(trunk) { return }
   play_in_turn(jam.slides(@log_jam, after))
   @last_touched = trunk
-  router.replace("?jam={@seed}&freed={address.write_order(after.eddy.trunks(), @trunks)}")
+  router.replace(query_for(after))
+}
+
+pub fn query_for(state: Jam) -> Href {
+  letters = address.write_order(state.eddy.trunks(), @trunks)
+  if letters.is_empty() { "?jam={@seed}" } else { "?jam={@seed}&freed={letters}" }
 }
 
 action play_in_turn(take slides: List<Slide>) {
