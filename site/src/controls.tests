@@ -185,3 +185,11 @@ test "a damaged link is copied without its damage" {
   expect (tab.copied() else "").ends_with("/?jam=812&freed=uyt")
   expect notice(tab) == may_differ
 }
+
+test "a half-cleared link shows the hint, until a trunk is freed" {
+  tab = open_tab("/?jam=77&freed=tqcvxasdf")
+  expect tab.has_text(css(".hint"), "Hold one to free it.")
+  free(tab, "z")
+  expect tab.count(css(".hint")) == 0
+  expect score(tab) == "G3 D3 E4 G4 D5 E4 A3 D3 G3 A3"
+}
