@@ -193,3 +193,32 @@ test "a half-cleared link shows the hint, until a trunk is freed" {
   expect tab.count(css(".hint")) == 0
   expect score(tab) == "G3 D3 E4 G4 D5 E4 A3 D3 G3 A3"
 }
+
+type Step = ring | free_one | rebuild | rebuild_and_go_back | reload
+
+test "the hint shows on a whole jam, and on any other until the player has freed a trunk" {
+  set_time_limit(120s)
+  tab = open_tab(each("/?freed=u", "/?freed=cvxzbhfsagdteyqu"))
+  tab.set_frame_rate(10)
+  var has_freed = false
+  for letter in ["w", "r"] {
+    step = each(Step.all)
+    match step {
+      :ring => tab.press(letter)
+      :free_one => free(tab, letter)
+      :reload => tab.reload()
+      :rebuild | :rebuild_and_go_back => if tab.is_enabled("Rebuild this jam") {
+        tab.click(role(:button, "Rebuild this jam"))
+        if step == :rebuild_and_go_back { tab.back() }
+      }
+    }
+
+    has_freed = step == :free_one or (has_freed and step != :reload)
+    expect tab.is_visible(css(".hint")) == (tab.count(css(".trunk")) == 18 or not has_freed)
+  }
+}
+
+test "open water has no hint" {
+  tab = open_tab("/?jam=5&freed=cvxzbhfsagdtyeqwur")
+  expect tab.is_visible("Open water") and tab.count(css(".hint")) == 0
+}
