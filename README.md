@@ -45,6 +45,9 @@ need a new kind of address. The figures are from the first 5,000 jams.
   Back undoes "New jam" and "Rebuild this jam". After ten untouched jams in a row, each new one
   replaces the last, so that your latest tune doesn't drop out of the browser's history.
 
+A hint says how to play. A whole jam always shows it. Any other shows it while a trunk is wedged,
+until you've freed one since the page loaded.
+
 A trunk bears its own weight, and an even share of the load of each trunk that lodged across it
 later. One with nothing left to lean on runs aground on a rock, so nothing ever collapses. Notes go
 in steps, so a small change of load may leave one as it was. Pitch and darkness both stop rising at

@@ -124,9 +124,9 @@ pub view Notice() {
   </div>
 }
 
-// Says what to try next, until a trunk has been freed.
+// Says what to try next, on a whole jam or to a player who has yet to free a trunk.
 pub view Hint() {
-  if river.is_whole {
+  if river.is_whole or not (river.has_freed or river.log_jam.is_cleared()) {
     <p class="hint">
       if holding.worker.trunk is none {
         "Brush the trunks"

@@ -24,6 +24,9 @@ pub live targets = @log_jam.wedged().map(trunk => Target { trunk, line: line_of(
 // This changes whenever the page turns to another jam, or to the same one afresh.
 pub var visit = 0
 
+// Whether the player has freed a trunk, in any jam, since the page loaded.
+pub var has_freed = false
+
 pub var last_touched: Int? = none
 pub var layout = layout_for_window()
 
@@ -66,6 +69,7 @@ pub fn free(trunk: Int) {
   if not after.free(trunk) { return }
   play_in_turn(jam.slides(@log_jam, after))
   @last_touched = trunk
+  @has_freed = true
   router.replace(query_for(after))
 }
 
