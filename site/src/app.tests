@@ -1,5 +1,5 @@
-import test_tabs { css, open_tab }
-import ./helpers { trunk_named }
+import test_tabs { BrowserTab, css, open_tab }
+import ./helpers { score, trunk_named }
 
 with test_tabs
 
@@ -37,4 +37,26 @@ test "the page survives being used at random, with its real sound" {
   tab.set_frame_rate(4)
   tab.press("w")
   tab.run_random_steps(30)
+}
+
+// A space in the score's smallest type is under three pixels wide.
+fn expect_names_apart(tab: BrowserTab, width: Int) {
+  expect not tab.overflows_horizontally(css(".score li"))
+  var edge = 0.0
+  for box in tab.bounding_boxes(css(".score li")) {
+    expect box.x >= edge + 4.0
+    edge = box.x + box.width
+  }
+
+  expect edge + 4.0 <= F64(width)
+}
+
+test "the names in a full score don't run together on a phone" {
+  tab = open_tab("/?jam=5&freed=cvxzbhfsagdtyeqwur")
+  tab.resize(360, 640)
+  expect score(tab) == "E5 E5 C5 G4 C4 C3 C5 D4 E3 A3 D3 A4 A3 A3 A3 C3 E3 A2"
+  expect_names_apart(tab, 360)
+
+  // The lowest note is one line of 10.4-pixel type, and its rule.
+  expect tab.bounding_box(css(".score li", text: "A2")).height >= 14.4
 }
