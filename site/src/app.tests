@@ -60,3 +60,14 @@ test "the names in a full score don't run together on a phone" {
   // The lowest note is one line of 10.4-pixel type, and its rule.
   expect tab.bounding_box(css(".score li", text: "A2")).height >= 14.4
 }
+
+test "any full score has space around each name, in order, at any width" {
+  set_time_limit(120s)
+  tab = open_tab("/?jam={each(0, 77, 812, 99999)}&freed=qwertyuasdfghzxcvb")
+  for (width, height) in [
+    (320, 568), (360, 640), (412, 915), (740, 360), (768, 1024), (1280, 800),
+  ] {
+    tab.resize(width, height)
+    expect_names_apart(tab, width)
+  }
+}
