@@ -2,6 +2,7 @@
   display: flex;
   align-items: end;
   justify-content: center;
+  gap: 0.45em;
   margin: 0;
   padding: 0;
   list-style: none;
@@ -19,6 +20,5 @@
   content: "";
   display: block;
   height: 2px;
-  margin-right: 0.3em;
   background: linear-gradient(90deg, currentColor, transparent);
 }

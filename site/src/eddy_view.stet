@@ -67,7 +67,7 @@ pub view Score() {
         class.knocking={
           chimes.sounding.last_where(chime => chime.sound.voice == :knock)?.trunk == floater.trunk
         }
-        style.flex-basis="{1.0 + 0.8 * F64(floater.beats)}em"
+        style.flex-basis="{0.55 + 0.8 * F64(floater.beats)}em"
         style.padding-bottom="{0.09 * F64(Int(floater.note))}em"
       >
         {floater.note.label}
