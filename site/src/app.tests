@@ -1,4 +1,4 @@
-import test_tabs { BrowserTab, css, open_tab }
+import test_tabs { BoundingBox, BrowserTab, css, open_tab, wait }
 import ./helpers { score, trunk_named }
 
 with test_tabs
@@ -69,5 +69,29 @@ test "any full score has space around each name, in order, at any width" {
   ] {
     tab.resize(width, height)
     expect_names_apart(tab, width)
+  }
+}
+
+fn overlays(tab: BrowserTab) -> List<BoundingBox> {
+  tab.bounding_boxes(css("footer > button, .notice, .hint, .score"))
+}
+
+fn expect_clear(boxes: [BoundingBox], obstacles: [BoundingBox]) {
+  for at, box in boxes {
+    expect boxes[..at].filter(other => other.overlaps(box)) == []
+    expect obstacles.filter(obstacle => obstacle.overlaps(box)) == []
+  }
+}
+
+test "the button, the notice, the hint and the score cover nothing, for a whole circuit" {
+  set_time_limit(120s)
+  (width, height) = each((740, 360), (360, 640), (1280, 800))
+  tab = open_tab("/?jam=5&freed=cvxzbhfsagdtyeqwup")
+  tab.resize(width, height)
+  tab.set_frame_rate(4)
+  expect overlays(tab).size == 4
+  for _ in 0..=32 {
+    wait(250ms)
+    expect_clear(overlays(tab), tab.bounding_boxes(css(".trunk, .floater")))
   }
 }
