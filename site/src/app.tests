@@ -1,5 +1,8 @@
 import test_tabs { BoundingBox, BrowserTab, css, open_tab, wait }
-import ./helpers { score, trunk_named }
+import ./geometry { Point }
+import ./helpers { score, trunk_named, water }
+import ./stage { Stage }
+import ./tangle
 
 with test_tabs
 
@@ -93,5 +96,50 @@ test "the button, the notice, the hint and the score cover nothing, for a whole 
   for _ in 0..=32 {
     wait(250ms)
     expect_clear(overlays(tab), tab.bounding_boxes(css(".trunk, .floater")))
+  }
+}
+
+// No jam's trunks lie further than this from its middle, and no ink is further from its line.
+const jam_reach = Point(514.0, 232.0)
+const ink_reach = Point(20.0, 20.0)
+
+test "every jam lies within the same bounds" (seed: u32) {
+  for trunk in tangle.pile_up(seed) {
+    for end in [trunk.line.from, trunk.line.to] {
+      expect end.x.abs() <= jam_reach.x and end.y.abs() <= jam_reach.y
+    }
+  }
+}
+
+// The parts of the window where a trunk can be, which are the narrows and the eddy.
+fn waters(tab: BrowserTab, layout: Stage) -> List<BoundingBox> {
+  frame = tab.bounding_box(water())
+  scale = min(frame.width / layout.size.x, frame.height / layout.size.y)
+  origin = Point(frame.x + frame.width / 2.0, frame.y + frame.height / 2.0)
+    - (layout.corner + layout.size / 2.0) * scale
+  narrows = (Point(0.0, 0.0), jam_reach.stretched(layout.stretch))
+  [narrows, (layout.eddy_middle, layout.eddy_radii)].map(((middle, radii)) => {
+    corner = origin + (middle - radii - ink_reach) * scale
+    size = (radii + ink_reach) * (2.0 * scale)
+    BoundingBox { x: corner.x, y: corner.y, width: size.x, height: size.y }
+  })
+}
+
+const window_sizes = [
+  (320, 568), (360, 640), (412, 915), (600, 700), (640, 360), (740, 360), (768, 1024), (800, 800),
+  (1024, 768), (1280, 800), (1920, 1080),
+]
+
+test "nothing is written where any jam could have a trunk, or over other words, at any size" {
+  set_time_limit(120s)
+  tab = open_tab(each("/?jam=x", "/?freed=cvxzbhfsagdtyeqwup", "/?freed=cvxzbhfsagdtyeqwurp"))
+  tab.set_frame_rate(4)
+  for (width, height) in window_sizes {
+    tab.resize(width, height)
+    words = tab.bounding_boxes(css("h1, .tools, .ending"))
+    expect_clear(overlays(tab), words + waters(tab, stage.for_window(width, height)))
+    for box in overlays(tab) {
+      expect box.x >= 0.0 and box.x + box.width <= F64(width) and box.y + box.height <= F64(height)
+    }
   }
 }
