@@ -46,7 +46,8 @@ need a new kind of address. The figures are from the first 5,000 jams.
   replaces the last, so that your latest tune doesn't drop out of the browser's history.
 
 A hint says how to play. A whole jam always shows it. Any other shows it while a trunk is wedged,
-until you've freed one since the page loaded.
+until you've freed one since the page loaded. The hint, the sound button and any notice keep clear
+of the trunks: beside the eddy in a wide window, and below it in a narrow one.
 
 A trunk bears its own weight, and an even share of the load of each trunk that lodged across it
 later. One with nothing left to lean on runs aground on a rock, so nothing ever collapses. Notes go

@@ -29,6 +29,15 @@ main {
   fill: var(--ink);
 }
 
+/* The painting leaves room for all that the footer can hold, less what's blank below the eddy
+   anyway. The room stays when it's empty, so that no trunk moves under the player's hand. */
+main { --footer-room: max(0px, 11rem - 12vh) }
+.scenery, .river { height: calc(100% - var(--footer-room)) }
+
+@media (orientation: portrait) {
+  main { --footer-room: max(0px, 11rem - 15vh) }
+}
+
 .river {
   touch-action: none;
   user-select: none;
@@ -68,6 +77,34 @@ main > footer {
   color: var(--soft-ink);
   text-align: center;
   pointer-events: none;
+}
+
+/* A wide window has room on each side of the eddy, so only the score has to go below it. */
+@media (orientation: landscape) and (min-width: 56em),
+  (orientation: landscape) and (max-height: 28em) {
+  main { --footer-room: max(0px, 2.5rem - 8vh) }
+
+  main > footer {
+    display: grid;
+    grid-template:
+      "notice .     button" 1fr
+      "notice .     hint"
+      "score  score score" / 1fr minmax(0, min(72vh, 59vw)) 1fr;
+    place-items: end center;
+    padding-bottom: 0.8vh;
+  }
+
+  main > footer > button { grid-area: button }
+  footer > [role="alert"] { grid-area: notice }
+  footer > .hint { grid-area: hint; background: var(--paper); box-shadow: 0 0 6px 2px var(--paper) }
+  footer > .score { grid-area: score; width: 100% }
+
+  /* There are no trunks to keep clear of in an empty eddy. */
+  @media (min-height: 36em) {
+    main > footer:not(:has(li)) {
+      grid-template-areas: "notice button ." "notice hint ." "score score score";
+    }
+  }
 }
 
 /* A phone or a tablet has no keys to name, until one is pressed. A page test needs `visibility`

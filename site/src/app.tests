@@ -1,4 +1,4 @@
-import test_tabs { BoundingBox, BrowserTab, css, open_tab, wait }
+import test_tabs { BoundingBox, BrowserTab, css, open_blank_tab, open_tab, wait }
 import ./geometry { Point }
 import ./helpers { score, trunk_named, water }
 import ./stage { Stage }
@@ -89,7 +89,9 @@ fn expect_clear(boxes: [BoundingBox], obstacles: [BoundingBox]) {
 test "the button, the notice, the hint and the score cover nothing, for a whole circuit" {
   set_time_limit(120s)
   (width, height) = each((740, 360), (360, 640), (1280, 800))
-  tab = open_tab("/?jam=5&freed=cvxzbhfsagdtyeqwup")
+  tab = open_blank_tab()
+  if each(false, true) { tab.add_touch_screen() }
+  tab.visit("/?jam=5&freed=cvxzbhfsagdtyeqwup")
   tab.resize(width, height)
   tab.set_frame_rate(4)
   expect overlays(tab).size == 4
@@ -142,4 +144,15 @@ test "nothing is written where any jam could have a trunk, or over other words, 
       expect box.x >= 0.0 and box.x + box.width <= F64(width) and box.y + box.height <= F64(height)
     }
   }
+}
+
+// The same tap turns the sound on, and the notice mustn't move when that button goes.
+test "one tap dismisses the notice, and moves no trunk" {
+  (width, height) = each((740, 360), (360, 640))
+  tab = open_tab("/?jam=x")
+  tab.resize(width, height)
+  trunks = tab.bounding_boxes(css(".trunk"))
+  tab.tap("Dismiss")
+  expect tab.count(css(".notice, footer > button")) == 0
+  expect tab.bounding_boxes(css(".trunk")) == trunks
 }

@@ -7,7 +7,13 @@
 .primary { margin-bottom: 0.4rem }
 
 .hint, .reading, .ending p { color: var(--soft-ink); font-style: italic }
-.hint { margin: 0.5em 0 0; font-size: clamp(0.85rem, 2.5vmin, 1.25rem) }
+
+.hint {
+  margin: 0.25em 0;
+  font-size: clamp(0.85rem, 2.5vmin, 1.25rem);
+  line-height: 1.2;
+  text-wrap: balance;
+}
 
 .notice {
   display: flex;
@@ -26,6 +32,11 @@
 
 .notice p { margin: 0.2em 0; color: inherit }
 .notice button { flex: none }
+
+/* A finger gets a larger button, which needn't make the notice taller. */
+@media (pointer: coarse) {
+  .notice button { margin-block: -6px }
+}
 
 .reading {
   position: absolute;

@@ -112,7 +112,7 @@ pub view Notice() {
     Window.focus("river")
   }
 
-  <div class="notice-place" role="alert">
+  <div role="alert">
     if river.damage is some(damage) and @dismissed_visit != river.visit {
       <div class="notice" key={river.visit}>
         <p key={@is_settled}>{warning_for(damage)}</p>
