@@ -1,8 +1,8 @@
 # The Log Jam Harp
 
 A river jam in black ink, whose eighteen trunks are tuned by the weight they bear. Each trunk that
-you free retunes the rest, and joins a tune that circles in the eddy below. The page paints its own
-picture and synthesizes its own sound.
+you free can retune the rest, and joins a tune that circles in the eddy below. The page paints its
+own picture and synthesizes its own sound.
 
 It's written in Stet, whose pages are experimental. It has been tried only in Chromium.
 
@@ -11,27 +11,6 @@ It's written in Stet, whose pages are experimental. It has been tried only in Ch
     stet prove
     slow/sent_jams.sh    # takes a minute or more; run it if tangle, geometry or Stet has changed
     stet release         # writes the site to site/dist
-
-## Questions for the owner
-
-Changing any of the first three would change the tunes of links that have been sent, so it would
-need a new kind of address. The figures are from the first 5,000 jams.
-
-1. **Should every freeing retune something?** Weight passes only one way, and a trunk that loses its
-   last support runs aground with the same load. So in a random order, 17% of the freeings that have
-   a neighbor change no note. In the first jam that goes for X, and for C, which bears the most.
-   Trunks could press on each other both ways instead.
-2. **Should pitch and ink go on rising past 2,300 kg?** The spec sets no limit. 71% of jams start
-   with a trunk at it, and 20% with two or more, which sound and look alike. Loads reach 4,663 kg,
-   which three more notes would cover.
-3. **Should a tip that rests in another trunk's ink pass weight?** Only trunks whose center lines
-   cross do. 71% of jams have a pair that look joined and aren't, like A and X in the first.
-4. **Should the eddy play on in a hidden tab?** It pauses, though the spec says "every circuit".
-5. **Should tunes be saved on the device?** They're only in the address and the browser's history.
-   So going Back from a tune and then pressing "New jam" loses it, and no freeing can be undone.
-6. **Should a damaged link say so?** `?jam=812.&freed=uy` quietly plays those letters on the first
-   jam, which is another tune.
-7. **Should the keys play softly too?** A slow pointer does, but a key is always at full strength.
 
 ## How to play
 
@@ -50,9 +29,21 @@ until you've freed one since the page loaded. The hint, the sound button and any
 of the trunks: beside the eddy in a wide window, and below it in a narrow one.
 
 A trunk bears its own weight, and an even share of the load of each trunk that lodged across it
-later. One with nothing left to lean on runs aground on a rock, so nothing ever collapses. Notes go
-in steps, so a small change of load may leave one as it was. Pitch and darkness both stop rising at
-2,300 kg. The eddy pauses while the tab is hidden.
+later. One with nothing left to lean on runs aground on a rock, so nothing ever collapses.
+
+## Limits
+
+- Weight passes one way, and only where center lines cross. Two trunks whose ink overlaps may pass
+  none.
+- A freeing may retune nothing. A trunk that loses its last support keeps its load, and notes go in
+  steps, so a small change of load may leave one as it was.
+- Pitch and ink stop rising at 2,300 kg.
+- The eddy pauses in a hidden tab.
+- Nothing is saved on the device. A tune is kept by its link, so going Back and then pressing
+  "New jam" loses a tune whose link wasn't copied.
+- Keys play at full strength. Only a slow pointer or finger plays softly.
+
+Sent links must keep their tunes, so the first three can't change.
 
 ## Damaged links
 
@@ -89,6 +80,8 @@ These are proved, for every jam. The files are in site/src.
 | A freed trunk joins the end of the eddy with its last note, and the trunks before it don't change. That holds too for a jam that's rebuilt from a link's order. The load that it's shaded by has that same note. | jam.stet |
 | Each trunk in the eddy has exactly one beat in every circuit, in the order they were freed. Each follows the one before by that one's length in beats, and a circuit is 32 beats for any tune that fits. | eddy.stet |
 | The eddy's clock hands out each knock that's due once, in order, and none for a trunk that's still drifting down. Once all have arrived they take turns in the order they were freed, however the frames fall. | current.stet |
+| A link's jam is called damaged just when it's given and isn't a whole number from 0 to 4,294,967,295. It's then read as the first jam, with nothing freed. Otherwise it's read as the number given, or as the first jam if there's none. | address.stet |
+| A link that isn't called damaged is read as exactly the trunks that its letters spell, in order. Letters that are each a trunk's, with no repeat, are never called damaged. | address.stet |
 
 The proofs stop here:
 
@@ -110,6 +103,14 @@ These are only tested:
   links. slow/sent_jams.sh pins the letters, weights, lengths in beats and crossings of all 100,000
   jams that "New jam" offers, and `stet test --scripts` does so for every thirteenth. That runs as
   native code, while the five links are played on the page.
+- **What the page does with a link.** That it takes the jam and the letters from the address, plays
+  what's left of damaged letters, and shows and ends the notice. That no link that it writes or
+  copies is damaged. The notice is put in an alert after the page has loaded, but no real screen
+  reader has been tried.
+- **The layout.** That the sound button, the notice, the hint and the score keep clear of each other
+  and of the trunks, at eleven window sizes, and that a full score's names stay apart, at six. Other
+  sizes and other fonts may fit less well.
+- When the hint shows.
 - That the eddy pauses in a hidden tab, and moves on by at most one beat when the tab comes back.
 - That a trunk meets the stone as it sounds, and is never first heard before one freed earlier.
 - That trunks touch where their center lines cross.
