@@ -1,5 +1,5 @@
 #!/usr/bin/env -S python3 -B
-"""Opens damaged links in Chromium, to watch the alert and lock the clipboard, as page tests can't."""
+"""Opens damaged links in Chromium, since a page test can't watch an alert or refuse a copy."""
 import os
 import unittest
 
