@@ -114,3 +114,6 @@ main > footer {
 }
 
 dialog::backdrop { background: rgb(251 250 246 / 0.6) }
+
+/* A toast may hold a long link. */
+.toast { overflow-wrap: anywhere }

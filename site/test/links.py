@@ -45,6 +45,15 @@ class Links(unittest.TestCase):
                 tab.click("Copy a link")
                 self.assertIn(f"This browser wouldn't copy it. {advice}", tab.evaluate(NEXT_TOAST))
 
+    def test_the_longest_link_fits_its_toast_on_a_phone(self):
+        tab = Tab(self.browser, "/?jam=4294967295&freed=qwertyuasdfghzxcvbp", LOCKED_CLIPBOARD)
+        tab.click("Copy a link")
+        tab.evaluate(NEXT_TOAST)
+        phone = {"width": 360, "height": 640, "deviceScaleFactor": 1, "mobile": False}
+        tab.call("Emulation.setDeviceMetricsOverride", **phone)
+        edge = tab.evaluate("document.querySelector('.toast button').getBoundingClientRect().right")
+        self.assertLessEqual(edge, 360)
+
 
 if __name__ == "__main__":
     unittest.main()
