@@ -20,9 +20,10 @@ It's written in Stet, whose pages are experimental. It has been tried only in Ch
   levers it loose. If you let go early, it stays.
 - **Compose.** A freed trunk knocks its last note on the stone every eight seconds. It takes one,
   two or three beats, by its length, and a whole jam fills the circuit.
-- **Keep it.** The address holds the jam and your tune, so you can reload it or send it to a friend.
-  Back undoes "New jam" and "Rebuild this jam". After ten untouched jams in a row, each new one
-  replaces the last, so that your latest tune doesn't drop out of the browser's history.
+- **Raise the water.** Pick a level on the gauge, or press Up or Down, to lift a sagging tune.
+- **Keep it.** The address holds the jam, the water and your tune, so you can reload it or send it
+  to a friend. Back undoes "New jam" and "Rebuild this jam". After ten untouched jams in a row, each
+  new one replaces the last, so that your latest tune doesn't drop out of the browser's history.
 
 A hint says how to play. A whole jam always shows it. Any other shows it while a trunk is wedged,
 until you've freed one since the page loaded. The hint, the sound button and any notice keep clear
@@ -30,6 +31,29 @@ of the trunks: beside the eddy in a wide window, and below it in a narrow one.
 
 A trunk bears its own weight, and an even share of the load of each trunk that lodged across it
 later. One with nothing left to lean on runs aground on a rock, so nothing ever collapses.
+
+## The water
+
+| Level | Name | Push |
+|-|-|-|
+| 0 | Low | none |
+| 1 | Middling | 400 kg |
+| 2 | High | 1,000 kg |
+| 3 | Flood | 2,000 kg |
+
+The push is shared evenly among all the wedged trunks, and the odd kilograms go to those that lodged
+first. A trunk bears its share like its own weight, and passes it on likewise. So above Low, a
+freeing can retune distant trunks.
+
+- Changing the water turns the sound on, and the trunks whose notes change slide, one after another.
+  A trunk that's retuned again before its turn slides once, from the note that it had at first to
+  the one that it has now. It stays quiet if those are the same, or if it has been freed.
+- A hold carries on through a change. A trunk keeps the note and shade that it had on coming loose,
+  whatever the water does afterward.
+- "Rebuild this jam" and "New jam" keep the level. Changing it adds no step to Back, and leaves a
+  whole jam untouched. Back restores the level with the tune.
+- An arrow key moves one level for each press, however long it's held. Asking for the level that the
+  water already has does nothing.
 
 ## Limits
 
@@ -45,23 +69,29 @@ later. One with nothing left to lean on runs aground on a rock, so nothing ever 
 
 Sent links must keep their tunes, so the first three can't change.
 
-## Damaged links
+## Links
 
-An address such as `?jam=812&freed=uy` names a jam, and the trunks that were freed, in order.
+An address such as `?jam=5&water=1&levels=30&freed=tq` names a jam, the water's level now, the level
+at which each freed trunk came loose, and those trunks, in order. The page leaves out `water` at
+Low, and `levels` if they were all Low.
 
 | If | The page | And says |
 |-|-|-|
-| the jam is empty, or isn't a whole number from 0 to 4,294,967,295 | opens the first jam whole | "This link is damaged, so here is a fresh jam." |
-| anything among the letters is a repeat, or no trunk's small letter | skips it, and plays the rest | "Part of this link is damaged, so the tune may differ." |
+| the jam is empty, or isn't a whole number from 0 to 4,294,967,295 | opens the first jam whole, at Low | "This link is damaged, so here is a fresh jam." |
+| anything among the letters is a repeat, or no trunk's small letter | skips it and its digit, and plays the rest | "Part of this link is damaged, so the tune may differ." |
+| `water` isn't exactly 0, 1, 2 or 3 | opens at Low | the same |
+| `levels` isn't exactly one such digit for each letter | pairs them by position, takes a bad or missing digit as Low, and drops spare ones | the same |
 
-An address with no jam means the first one. That isn't damage, and nor is an empty list of letters,
-or an extra part such as `utm_source=mail`. A second `jam` or `freed` counts as an extra part.
+An address with no jam means the first one, and one with no `water` or `levels` means Low. That
+isn't damage, and nor is an empty list of letters, or an extra part such as `utm_source=mail`. A
+part's second appearance counts as an extra part. An empty `water` is damage, and so is an empty
+`levels` if there are letters. A stray character such as "é" takes one position.
 
-The notice stays until it's dismissed, a trunk is freed, or the page turns to an undamaged address.
-Coming back to a damaged one shows it again.
+The notice stays until it's dismissed, a trunk is freed, the water is changed, or the page turns to
+an undamaged address. Coming back to a damaged one shows it again.
 
-"Copy a link" writes a new link for the jam and tune that are on the page, with no damage and no
-extra parts. If the browser won't copy it and the address is damaged, the page shows the link.
+"Copy a link" writes a new link for the jam, water and tune that are on the page, with no damage and
+no extra parts. If the browser won't copy it and the address is damaged, the page shows the link.
 
 ## The rules
 
