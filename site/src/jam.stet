@@ -1,10 +1,18 @@
 // The rules of the instrument: what each trunk bears and sings, and what freeing one does.
 import ./eddy { Eddy }
+import ./level { Level }
 import ./loads { Bearing, Timber, load_on, weigh }
 import ./scale { Note, note_for }
 
-// Loads and notes are never stored, so they can't fall out of step with the trunks.
-pub type Jam { pub readonly timbers: List<Timber>, pub readonly eddy: Eddy }
+// Loads and notes are never stored, so they can't fall out of step with the trunks. `water` is the
+// level now, and `levels` has the one at which each trunk in the eddy came loose.
+pub type Jam {
+  pub readonly timbers: List<Timber>,
+  pub readonly water: Level,
+  pub readonly eddy: Eddy,
+  pub readonly levels: List<Level>,
+}
+  claim @levels.size == @eddy.floaters.size
   // The eddy holds only this jam's trunks, and none of them twice.
   claim every floater in @eddy.floaters { 0 <= floater.trunk < @timbers.size }
   claim every later in 0..@eddy.floaters.size {
@@ -12,7 +20,7 @@ pub type Jam { pub readonly timbers: List<Timber>, pub readonly eddy: Eddy }
   }
   // However the jam was made, each freed trunk has the note of the load that it bore last.
   claim every at, floater in @eddy.floaters {
-    is_note_of(floater.note, load_on(@timbers, @eddy.trunks()[..at], floater.trunk))
+    is_note_of(floater.note, load_on(@timbers, @eddy.trunks()[..at], @levels[at], floater.trunk))
       and floater.beats == @timbers[floater.trunk].beats
   }
 
@@ -21,7 +29,9 @@ spec fn is_note_of(note: Note, exact_load: Int) -> Bool {
   any load: Int { load == exact_load and note == note_for(load) }
 }
 
-pub fn Jam.new(take timbers: List<Timber>) -> Jam { Jam { timbers, eddy: Eddy() } }
+pub fn Jam.new(take timbers: List<Timber>) -> Jam {
+  Jam { timbers, water: :low, eddy: Eddy(), levels: [] }
+}
 
 pub fn Jam.is_wedged(self, id: Int) -> Bool {
   0 <= id < @timbers.size and not @eddy.trunks().has(id)
@@ -39,16 +49,16 @@ pub fn Jam.is_cleared(self) -> Bool {
   @wedged().is_empty()
 }
 
-pub fn Jam.bearings(self) -> List<Bearing> { weigh(@timbers, @eddy.trunks()) }
+pub fn Jam.bearings(self) -> List<Bearing> { weigh(@timbers, @eddy.trunks(), @water) }
 
 pub fn Jam.load(self, id: Int) -> Int {
-  claim result == load_on(@timbers, @eddy.trunks(), id)
+  claim result == load_on(@timbers, @eddy.trunks(), @water, id)
 
   @bearings()[id].load
 }
 
 pub fn Jam.note(self, id: Int) -> Note {
-  claim is_note_of(result, load_on(@timbers, @eddy.trunks(), id))
+  claim is_note_of(result, load_on(@timbers, @eddy.trunks(), @water, id))
 
   note_for(@load(id))
 }
@@ -56,6 +66,14 @@ pub fn Jam.note(self, id: Int) -> Note {
 pub proof fn a_note_changes_only_with_its_load(before: Jam, after: Jam, id: Int) {
   require before.is_wedged(id) and after.is_wedged(id)
   claim if after.load(id) == before.load(id) { after.note(id) == before.note(id) }
+}
+
+pub fn Jam.set_water(edit self, water: Level) {
+  // The water frees no trunk, and changes none that's in the eddy.
+  claim @water == water
+  claim @timbers == old @timbers and identical(@eddy, old @eddy) and @levels == old @levels
+
+  @water = water
 }
 
 // What a trunk bore just before it was freed.
@@ -67,7 +85,7 @@ pub fn Jam.last_load(self, id: Int) -> Int {
 
   order = @eddy.trunks()
   turn = order.find(id) else panic("only a freed trunk has a last load")
-  weigh(@timbers, order[..turn])[id].load
+  weigh(@timbers, order[..turn], @levels[turn])[id].load
 }
 
 // Moves a trunk from the jam to the eddy. Returns false if it wasn't in the jam.
@@ -75,13 +93,14 @@ pub fn Jam.free(edit self, id: Int) -> Bool {
   // No trunk is ever stuck, and freeing one never lets another go.
   claim result == old @is_wedged(id)
   claim every other: Int { @is_wedged(other) == (other != id and old @is_wedged(other)) }
-  claim @timbers == old @timbers
+  claim @timbers == old @timbers and @water == old @water
 
   // It joins the end of the tune with its last note, and the rest of the tune is untouched.
   claim if result {
     @eddy.trunks() == old @eddy.trunks() + [id]
       and @eddy.floaters[..@eddy.floaters.size - 1] == old @eddy.floaters
       and @eddy.floaters[@eddy.floaters.size - 1].note == old @note(id)
+      and @levels == old @levels + [@water]
   } else {
     identical(self, old self)
   }
@@ -89,19 +108,34 @@ pub fn Jam.free(edit self, id: Int) -> Bool {
   if not @is_wedged(id) { return false }
   note = @note(id)
   @eddy.add(id, note, @timbers[id].beats)
+  @levels.push(@water)
   true
 }
 
-// The jam as it stands once the trunks in `order` have been freed, one at a time.
-pub fn after_freeing(timbers: [Timber], order: [Int]) -> Jam {
-  claim result.timbers == timbers
+// The jam as it stands once the trunks in `order` have been freed, one at a time, and the water has
+// then gone to `water`. Each comes loose at its place in `levels`, or at Low if those have run out.
+pub fn after_freeing(
+  timbers: [Timber],
+  order: [Int],
+  levels: [Level] = [],
+  water: Level = :low,
+) -> Jam {
+  claim result.timbers == timbers and result.water == water
 
   // Any order that names every trunk clears any jam.
   claim if every id in 0..timbers.size { order.has(id) } { result.is_cleared() }
   claim if names_trunks_once(order, timbers.size) { result.eddy.trunks() == order }
+  claim if names_trunks_once(order, timbers.size) {
+    every at, level in result.levels { level == (levels.get(at) else :low) }
+  }
 
   var jam = Jam(timbers)
-  for id in order { _ = jam.free(id) }
+  for at, id in order {
+    jam.set_water(levels.get(at) else :low)
+    _ = jam.free(id)
+  }
+
+  jam.set_water(water)
   jam
 }
 

@@ -29,3 +29,21 @@ test "a jam is cleared only when its last trunk has gone" {
   expect not after_freeing(diamond, [3, 1, 4, 0]).is_cleared()
   expect after_freeing(diamond, [3, 1, 4, 0, 2]).is_cleared()
 }
+
+test "raising the water lifts the trunks' loads and notes" {
+  raised = after_freeing(diamond, [], water: :middling)
+  expect raised.wedged().map(id => raised.load(id)) == [180, 370, 470, 1320, 250]
+  expect slides(Jam(diamond), raised).map(slide => slide.to) == [:c3, :g3, :c4, :a4, :e3]
+}
+
+test "above Low, a freeing can retune a trunk that touches nothing" {
+  before = after_freeing(diamond, [], water: :flood)
+  after = after_freeing(diamond, [0], water: :flood)
+  expect slides(before, after).has(Slide { trunk: 4, from: :c4, to: :d4 })
+}
+
+test "a freed trunk keeps the note and load of the level at which it came loose" {
+  jam = after_freeing(diamond, [4, 0], levels: [:flood, :low], water: each(Level.all))
+  expect jam.eddy.floaters.map(floater => floater.note) == [:c4, :a2]
+  expect [4, 0].map(id => jam.last_load(id)) == [570, 100]
+}

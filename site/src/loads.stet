@@ -1,5 +1,6 @@
 // How weight travels down through a jam to the riverbed.
 import ./eddy { Beats }
+import ./level { Level }
 
 part shifts
 
@@ -38,59 +39,73 @@ spec fn share_of(load: Int, supports: [Int], id: Int) -> Int {
   (load + place) / supports.size
 }
 
-// A wedged trunk bears its own weight, and a share of the load of each trunk that leans on it.
-pub spec fn load_on(timbers: [Timber], freed: [Int], id: Int) -> Int {
-  require 0 <= id < timbers.size
-
-  load_so_far(timbers, freed, id, id)
+// The water leans on every wedged trunk. Those farthest downstream lodged first, and take the odd
+// kilograms.
+spec fn push_on(timbers: [Timber], freed: [Int], water: Level, id: Int) -> Int {
+  share_of(water.push, range_list(0, timbers.size).filter(other => not freed.has(other)), id)
 }
 
-// A trunk's own weight, and its shares of the loads of the first `count` trunks.
-spec fn load_so_far(timbers: [Timber], freed: [Int], id: Int, count: Int) -> Int {
+// A wedged trunk bears its own weight, a share of the water's push, and a share of the load of each
+// trunk that leans on it.
+pub spec fn load_on(timbers: [Timber], freed: [Int], water: Level, id: Int) -> Int {
+  require 0 <= id < timbers.size
+
+  load_so_far(timbers, freed, water, id, id)
+}
+
+// A trunk's own weight, and its shares of the push and of the loads of the first `count` trunks.
+spec fn load_so_far(timbers: [Timber], freed: [Int], water: Level, id: Int, count: Int) -> Int {
   require 0 <= count <= id < timbers.size
   decreases count
 
   if count == 0 {
-    return if freed.has(id) { 0 } else { timbers[id].weight }
+    return if freed.has(id) { 0 } else { timbers[id].weight + push_on(timbers, freed, water, id) }
   }
 
   upper = count - 1
-  upper_load = load_so_far(timbers, freed, upper, upper)
-  load_so_far(timbers, freed, id, upper)
+  upper_load = load_so_far(timbers, freed, water, upper, upper)
+  load_so_far(timbers, freed, water, id, upper)
     + share_of(upper_load, supports_of(timbers, freed, upper), id)
 }
 
 // Works out what each trunk bears once those in `freed` have gone.
-pub fn weigh(timbers: [Timber], freed: [Int]) -> List<Bearing> {
+pub fn weigh(timbers: [Timber], freed: [Int], water: Level) -> List<Bearing> {
   spec weights = own_weights(timbers, freed)
+  spec push = if any id in 0..timbers.size { not freed.has(id) } { water.push } else { 0 }
   claim result.size == timbers.size
   claim every id, bearing in result {
     if freed.has(id) { bearing.load == 0 } else { bearing.load >= timbers[id].weight }
   }
 
-  claim every id, bearing in result { bearing.load == load_on(timbers, freed, id) }
+  claim every id, bearing in result { bearing.load == load_on(timbers, freed, water, id) }
   claim every id, bearing in result {
     bearing.is_aground == supports_of(timbers, freed, id).is_empty()
   }
 
-  // No weight is lost or made up: the rocks bear exactly what the wedged trunks weigh.
-  claim result.sum(load_on_rock) == weights.sum()
+  // No weight is lost or made up: the rocks bear exactly what the wedged trunks weigh, and the
+  // push.
+  claim result.sum(load_on_rock) == weights.sum() + push
 
   // This is the weight that has reached each trunk, and hasn't yet been passed on.
   var pending = own_weights(timbers, freed)
+  wedged = List.filled_by(timbers.size, id => id).filter(id => not freed.has(id))
+  if not wedged.is_empty() { share_out(water.push, wedged, edit pending) }
+
   var bearings = List<Bearing>()
   for id, timber in timbers {
     invariant bearings.size == id and pending.size == timbers.size
-    invariant bearings.sum(load_on_rock) + pending.sum() == weights.sum()
+    invariant bearings.sum(load_on_rock) + pending.sum() == weights.sum() + push
     invariant every other, load in pending {
       if other < id or freed.has(other) { load == 0 } else { load >= timbers[other].weight }
     }
 
     invariant every other in id..timbers.size {
-      pending[other] == load_so_far(timbers, freed, other, id)
+      pending[other] == load_so_far(timbers, freed, water, other, id)
     }
 
-    invariant every other, bearing in bearings { bearing.load == load_on(timbers, freed, other) }
+    invariant every other, bearing in bearings {
+      bearing.load == load_on(timbers, freed, water, other)
+    }
 
     invariant every other, bearing in bearings {
       bearing.is_aground == supports_of(timbers, freed, other).is_empty()

@@ -8,37 +8,53 @@ spec fn leans_on(timbers: [Timber], freed: [Int], upper: Int, lower: Int) -> Boo
     and not freed.has(lower)
 }
 
-spec fn keeps_its_load(timbers: [Timber], freed: [Int], gone: Int, id: Int) -> Bool {
-  0 <= id < timbers.size and load_on(timbers, freed + [gone], id) == load_on(timbers, freed, id)
+spec fn keeps_its_load(timbers: [Timber], freed: [Int], water: Level, gone: Int, id: Int) -> Bool {
+  0 <= id < timbers.size
+    and load_on(timbers, freed + [gone], water, id) == load_on(timbers, freed, water, id)
+}
+
+// Above Low, the freed trunk's share of the push goes to the rest, however far off they are.
+spec fn keeps_its_push(timbers: [Timber], freed: [Int], water: Level, gone: Int, id: Int) -> Bool {
+  water == :low or push_on(timbers, freed + [gone], water, id) == push_on(timbers, freed, water, id)
 }
 
 // Each trunk that leaned on this one is still wedged, with the same supports and the same load.
-spec fn is_sheltered(timbers: [Timber], freed: [Int], gone: Int, id: Int) -> Bool {
+spec fn is_sheltered(timbers: [Timber], freed: [Int], water: Level, gone: Int, id: Int) -> Bool {
   every upper in 0..id {
     if leans_on(timbers, freed, upper, id) {
       upper != gone
         and not leans_on(timbers, freed, upper, gone)
-        and keeps_its_load(timbers, freed, gone, upper)
+        and keeps_its_load(timbers, freed, water, gone, upper)
     }
   }
 }
 
-pub proof fn a_sheltered_trunk_keeps_its_load(timbers: [Timber], freed: [Int], gone: Int, id: Int) {
-  require 0 <= id < timbers.size and id != gone and is_sheltered(timbers, freed, gone, id)
-  claim keeps_its_load(timbers, freed, gone, id)
+pub proof fn a_sheltered_trunk_keeps_its_load(
+  timbers: [Timber],
+  freed: [Int],
+  water: Level,
+  gone: Int,
+  id: Int,
+) {
+  require 0 <= id < timbers.size and id != gone and is_sheltered(timbers, freed, water, gone, id)
+  require keeps_its_push(timbers, freed, water, gone, id)
+  claim keeps_its_load(timbers, freed, water, gone, id)
 
-  takes_the_same_shares(timbers, freed, gone, id, id)
+  takes_the_same_shares(timbers, freed, water, gone, id, id)
 }
 
-// Work on one part of a jam never retunes a part that's joined to it by no wedged trunks.
+// Work on one part of a jam never retunes a part that's joined to it by no wedged trunks,
+// except through the water's push.
 pub proof fn a_heap_apart_keeps_its_loads(
   timbers: [Timber],
   freed: [Int],
+  water: Level,
   gone: Int,
   heap: [Int],
   id: Int,
 ) {
   require 0 <= id < timbers.size and heap.has(id) and not heap.has(gone)
+  require every member in heap { keeps_its_push(timbers, freed, water, gone, member) }
   require every upper in 0..timbers.size {
     every lower in 0..timbers.size {
       if leans_on(timbers, freed, upper, lower) { heap.has(upper) == heap.has(lower) }
@@ -46,34 +62,51 @@ pub proof fn a_heap_apart_keeps_its_loads(
   }
 
   decreases id
-  claim keeps_its_load(timbers, freed, gone, id)
+  claim keeps_its_load(timbers, freed, water, gone, id)
 
   prove every upper in 0..id {
-    if heap.has(upper) { keeps_its_load(timbers, freed, gone, upper) }
+    if heap.has(upper) { keeps_its_load(timbers, freed, water, gone, upper) }
   } by {
-    a_heap_apart_keeps_its_loads(timbers, freed, gone, heap, upper)
+    a_heap_apart_keeps_its_loads(timbers, freed, water, gone, heap, upper)
   }
 
-  a_sheltered_trunk_keeps_its_load(timbers, freed, gone, id)
+  a_sheltered_trunk_keeps_its_load(timbers, freed, water, gone, id)
 }
 
-proof fn takes_the_same_shares(timbers: [Timber], freed: [Int], gone: Int, id: Int, count: Int) {
-  require 0 <= count <= id < timbers.size and id != gone and is_sheltered(timbers, freed, gone, id)
-  claim load_so_far(timbers, freed + [gone], id, count) == load_so_far(timbers, freed, id, count)
+proof fn takes_the_same_shares(
+  timbers: [Timber],
+  freed: [Int],
+  water: Level,
+  gone: Int,
+  id: Int,
+  count: Int,
+) {
+  require 0 <= count <= id < timbers.size
+    and id != gone
+    and is_sheltered(timbers, freed, water, gone, id)
+  require keeps_its_push(timbers, freed, water, gone, id)
+  claim load_so_far(timbers, freed + [gone], water, id, count)
+    == load_so_far(timbers, freed, water, id, count)
 
   if count == 0 { return }
   upper = count - 1
-  takes_the_same_shares(timbers, freed, gone, id, upper)
+  takes_the_same_shares(timbers, freed, water, gone, id, upper)
   if freed.has(upper) {
-    a_freed_trunk_bears_nothing(timbers, freed, upper, upper)
+    a_freed_trunk_bears_nothing(timbers, freed, water, upper, upper)
   } else if leans_on(timbers, freed, upper, id) {
     keeps_its_supports(timbers, freed, gone, upper)
   }
 }
 
-proof fn a_freed_trunk_bears_nothing(timbers: [Timber], freed: [Int], id: Int, count: Int) {
+proof fn a_freed_trunk_bears_nothing(
+  timbers: [Timber],
+  freed: [Int],
+  water: Level,
+  id: Int,
+  count: Int,
+) {
   require 0 <= count <= id < timbers.size and freed.has(id)
-  claim load_so_far(timbers, freed, id, count) == 0
+  claim load_so_far(timbers, freed, water, id, count) == 0
 }
 
 proof fn keeps_its_supports(timbers: [Timber], freed: [Int], gone: Int, id: Int) {
