@@ -1,6 +1,8 @@
 import random
 import test_tabs { BrowserTab, css, open_tab, wait }
-import ./helpers { Listener, fresh_jam, heard, may_differ, notice, score, trunk_named }
+import ./helpers {
+  Listener, copied_query, fresh_jam, heard, may_differ, notice, score, trunk_named,
+}
 import ./jam { after_freeing }
 import ./speaker { Speaker }
 
@@ -20,7 +22,8 @@ test "no tune that the page writes is called damaged" (seed: u32, shuffle: u32, 
   trunks = tangle.pile_up(seed)
   var rng = random.new(shuffle)
   order = rng.sample(List.filled_by(18, id => id), count % 19)
-  expect read_tune("{seed}", write_order(order, trunks), trunks) == Tune { order, damage: none }
+  expect read_tune("{seed}", write_order(order, trunks), trunks)
+    == Tune { levels: List.filled(order.size, Level.low), order, water: :low, damage: none }
 }
 
 // What these links played when the page was first published, with a word for each quarter of a
@@ -170,4 +173,86 @@ fn expect_page(tab: BrowserTab, seed: Int, freed: [Text], warning: Str) {
     expect tab.name_of(trunk_named(trunks[id].letter))
       .contains(" {named.load(id).with_commas()} kg")
   }
+}
+
+test "a link's water loads the wedged trunks, and leaves an old tune as it was" with test_tabs {
+  tab = open_tab("/?jam=5&water=2&freed=cvxzbhfsagdtyeq")
+  expect notice(tab) == ""
+  expect score(tab) == "E5 E5 C5 G4 C4 C3 C5 D4 E3 A3 D3 A4 A3 A3 A3"
+  expect tab.name_of(trunk_named("r")) == "Trunk R bears 468 kg and sings A3"
+  expect tab.name_of(trunk_named("w")) == "Trunk W bears 526 kg and sings C4"
+  expect tab.name_of(trunk_named("u")) == "Trunk U bears 587 kg and sings D4"
+}
+
+// Each has a link, its score, its notice and its copy.
+const links_with_water: List<(Text, Text, Text, Text)> = [
+  ("?jam=5&water=1&levels=30&freed=tq", "C5 E3", "", "?jam=5&water=1&levels=30&freed=tq"),
+  ("?freed=tq&levels=30&water=1&water=x", "C5 E3", "", "?jam=5&water=1&levels=30&freed=tq"),
+  ("?jam=5&water=0&levels=00&freed=tq", "A4 E3", "", "?jam=5&freed=tq"),
+  ("?jam=5&levels=&freed=", "", "", "?jam=5"),
+  ("?jam=5&levels=302&freed=tpq", "C5 G3", may_differ, "?jam=5&levels=32&freed=tq"),
+  ("?jam=5&levels=302&freed=ttq", "C5 G3", may_differ, "?jam=5&levels=32&freed=tq"),
+  ("?jam=5&levels=302&freed=t%C3%A9q", "C5 G3", may_differ, "?jam=5&levels=32&freed=tq"),
+  ("?jam=5&levels=302&freed=t%FFq", "C5 G3", may_differ, "?jam=5&levels=32&freed=tq"),
+  ("?jam=5&levels=%C3%A92&freed=tq", "A4 G3", may_differ, "?jam=5&levels=02&freed=tq"),
+  ("?jam=5&levels=&freed=tq", "A4 E3", may_differ, "?jam=5&freed=tq"),
+  ("?jam=5&water=2&levels=0", "", may_differ, "?jam=5&water=2"),
+  ("?jam=x&water=3", "", fresh_jam, "?jam=5"),
+  ("?jam=x&water=4&levels=3&freed=t", "", fresh_jam, "?jam=5"),
+]
+
+test "a link's levels are paired with its letters, and copied without damage"
+    with test_tabs, Speaker = Listener {} {
+  (link, tune, warning, clean) = each(links_with_water)
+  tab = open_tab("/{link}")
+  expect score(tab) == tune
+  expect notice(tab) == warning
+  expect copied_query(tab) == clean
+}
+
+test "a water that isn't exactly one of the four digits is damage, and counts as Low" {
+  water = each("", "4", "-1", "01", "+1", "1 ", "1.0", "33", "flood", "١")
+  tune = read_tune("5", "t", tangle.pile_up(5), water: water, digits: "3")
+  expect tune.damage == :water and tune.water == :low and tune.levels == [:flood]
+}
+
+type Mark = q | u | y | z | digit(Level) | stray(Stray)
+
+table Stray | text: Str {
+  four      | "4"
+  capital   | "U"
+  no_trunk  | "p"
+  accent    | "é"
+  wave      | "🌊"
+}
+
+table spelled(mark: Mark) -> Text {
+  :q            => "q"
+  :u            => "u"
+  :y            => "y"
+  :z            => "z"
+  :digit(level) => "{Int(level)}"
+  :stray(stray) => "{stray.text}"
+}
+
+test "any letters and digits are paired by position, and written back without damage" (
+  letters: List<Mark>,
+  digits: List<Mark>,
+) {
+  var kept = "", kept_digits = ""
+  for at, letter in letters {
+    if letter is :digit(_) | :stray(_) or kept.contains(spelled(letter)) { continue }
+    kept.add(spelled(letter))
+    kept_digits.add(if digits.get(at) is some(:digit(level)) { "{Int(level)}" } else { "0" })
+  }
+
+  is_sound = kept.size == letters.size == digits.size and digits.all(mark => mark is :digit(_))
+  levels = if kept_digits == "0".repeat(kept.size) { "" } else { "&levels={kept_digits}" }
+  freed = if kept.is_empty() { "" } else { "&freed={kept}" }
+
+  trunks = tangle.pile_up(5)
+  tune = read_tune("5", letters.map(spelled).join(""), trunks, digits: digits.map(spelled).join(""))
+  expect (tune.damage is none) == is_sound
+  expect "{write(5, :high, tune.levels, write_order(tune.order, trunks))}"
+    == "?jam=5&water=2{levels}{freed}"
 }

@@ -222,3 +222,9 @@ test "open water has no hint" {
   tab = open_tab("/?jam=5&freed=cvxzbhfsagdtyeqwur")
   expect tab.is_visible("Open water") and tab.count(css(".hint")) == 0
 }
+
+test "starting again keeps the water's level" {
+  tab = open_tab("/?jam=5&water=2&levels=30&freed=tq")
+  tab.click(each("Rebuild this jam", "New jam"))
+  expect tab.address().cut('&').1 == "water=2"
+}

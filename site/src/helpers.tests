@@ -1,5 +1,5 @@
 // Helpers for the tests that open the page.
-import test_tabs { BrowserTab, css, wait }
+import test_tabs { BrowserTab, css, role, wait }
 import ./geometry { Point }
 import ./speaker { Sound, Speaker }
 import ./stage { Stage }
@@ -50,3 +50,9 @@ pub const may_differ = "Part of this link is damaged, so the tune may differ."
 pub fn notice(tab: BrowserTab) -> Text { tab.texts(css(".notice p")).join("") }
 
 pub fn score(tab: BrowserTab) -> Text { tab.texts(css(".score li")).join(" ") }
+
+// Presses "Copy a link", and gives the link from its "?" on.
+pub fn copied_query(tab: BrowserTab) -> Text {
+  tab.click(role(:button, "Copy a link"))
+  (tab.copied() else "").replace("https://page.test/", "")
+}

@@ -15,9 +15,9 @@ const most_steps_back_to_a_tune = 10
 
 pub live seed = address.read_seed(router.query("jam"))
 pub live trunks = tangle.pile_up(@seed)
-live freed = address.read_tune(router.query("jam"), router.query("freed") else "", @trunks)
+live freed = address.read_tune(router.query("jam"), router.query("freed") else "", @trunks, water: router.query("water"), digits: router.query("levels"))
 pub live damage = @freed.damage
-pub live log_jam = jam.after_freeing(tangle.timbers(@trunks), @freed.order)
+pub live log_jam = jam.after_freeing(tangle.timbers(@trunks), @freed.order, levels: @freed.levels, water: @freed.water)
 pub live is_whole = @log_jam.eddy.floaters.is_empty()
 pub live targets = @log_jam.wedged().map(trunk => Target { trunk, line: line_of(trunk) })
 
@@ -73,10 +73,7 @@ pub fn free(trunk: Int) {
   router.replace(query_for(after))
 }
 
-pub fn query_for(state: Jam) -> Href {
-  letters = address.write_order(state.eddy.trunks(), @trunks)
-  if letters.is_empty() { "?jam={@seed}" } else { "?jam={@seed}&freed={letters}" }
-}
+pub fn query_for(state: Jam) -> Href { address.write(@seed, state.water, state.levels, address.write_order(state.eddy.trunks(), @trunks)) }
 
 action play_in_turn(take slides: List<Slide>) {
   overlap if running
@@ -98,11 +95,12 @@ pub fn find_another() { open((@seed + 1 + Random.below(99_999)) % 100_000) }
 
 // The browser's Back button returns to the jam that was left, with its tune.
 fn open(jam_seed: Int) {
+  whole = address.write(jam_seed, @log_jam.water, [], "")
   @jams_since_a_tune = if @is_whole { @jams_since_a_tune + 1 } else { 1 }
   if @jams_since_a_tune <= most_steps_back_to_a_tune {
-    router.push("?jam={jam_seed}")
+    router.push(whole)
   } else {
-    router.replace("?jam={jam_seed}")
+    router.replace(whole)
   }
 
   begin_visit()
