@@ -2,6 +2,7 @@ import ./chime_view { Chimes }
 import ./chimes
 import ./controls { Ending, Hint, Notice, Reading, SoundButton, Toolbar }
 import ./eddy_view { EddyView, Score }
+import ./gauge { Gauge }
 import ./hands
 import ./holding
 import ./ink { Layer }
@@ -44,6 +45,7 @@ view Page() {
       <div><h1>"The Log Jam Harp"</h1><Reading/></div>
       <Toolbar/>
     </header>
+    <Gauge/>
     if river.log_jam.is_cleared() { <Ending/> }
     <footer><SoundButton/><Notice/><Hint/><Score/></footer>
   </main>

@@ -156,3 +156,38 @@ test "one tap dismisses the notice, and moves no trunk" {
   expect tab.count(css(".notice, footer > button")) == 0
   expect tab.bounding_boxes(css(".trunk")) == trunks
 }
+
+fn expect_gauge_clear(tab: BrowserTab, width: Int, height: Int) {
+  gauge = tab.bounding_box(css(".gauge"))
+  words = tab.bounding_boxes(css("h1, .reading, .tools, .ending")) + overlays(tab)
+  expect_clear([gauge], words + waters(tab, stage.for_window(width, height)))
+  expect gauge.x >= 0.0 and gauge.x + gauge.width <= F64(width)
+  expect not tab.overflows_horizontally(css(".gauge button"))
+}
+
+test "the gauge covers no words, no button and nowhere that a trunk could be, at any size" {
+  set_time_limit(120s)
+  tab = open_blank_tab()
+  if each(false, true) { tab.add_touch_screen() }
+  (link, is_played) = each(("/?jam=5&freed=tqp", false), ("/?jam=5&freed=tqp", true), ("/?jam=x", false), ("/?freed=cvxzbhfsagdtyeqwurp", false))
+  tab.visit(link)
+  tab.set_frame_rate(4)
+
+  // This turns the sound on, and puts a reading under the title.
+  if is_played { tab.press("c") }
+  for (width, height) in window_sizes {
+    tab.resize(width, height)
+    expect_gauge_clear(tab, width, height)
+  }
+}
+
+test "the painting is as large as it was before the gauge, and no trunk moves as the water rises" {
+  (width, height, painted) = each((360, 640, 560.0), (740, 360, 349.0), (1280, 800, 800.0))
+  tab = open_tab("/")
+  tab.resize(width, height)
+  trunks = tab.bounding_boxes(css(".trunk"))
+  tab.visit("/?water=3")
+  frame = tab.bounding_box(water())
+  expect frame.width == F64(width) and frame.height.round() == painted
+  expect tab.bounding_boxes(css(".trunk")) == trunks
+}

@@ -79,6 +79,11 @@ view Help(on.close) {
       "Freed trunks circle in the order that you freed them, and each knocks its last note on the "
       "stone. A longer trunk takes more beats."
     </p>
+    <p>
+      <b>"Raise the water. "</b>
+      "Pick a level on the gauge, or press the Up and Down arrows. Higher water pushes harder on "
+      "every wedged trunk, and lifts the harp. A freed trunk keeps the note that it left with."
+    </p>
     <footer><button class="primary" on.click={on.close()}>"Back to the river"</button></footer>
   </dialog.Dialog>
 }

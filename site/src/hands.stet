@@ -2,6 +2,7 @@
 import ./chimes
 import ./geometry { Point }
 import ./holding { Hand }
+import ./level { Level }
 import ./reach { Pointer }
 import ./river
 
@@ -65,6 +66,21 @@ pub fn key_down(event: KeyEvent) {
   // A Mac doesn't report the keys that are let go while Command is down.
   if event.meta { holding.let_go_of_all() }
   if event.ctrl or event.meta or event.alt { return }
+  match event.key {
+    "ArrowUp" => move_water(event, 1)
+    "ArrowDown" => move_water(event, -1)
+    else => play_key(event)
+  }
+}
+
+fn move_water(event: KeyEvent, step: Int) {
+  event.prevent_default()
+  if event.repeat { return }
+  water = Level.all.get(Int(river.log_jam.water) + step) else return
+  river.set_water(water)
+}
+
+fn play_key(event: KeyEvent) {
   trunk = river.trunks.find_where(trunk => trunk.letter == letter_of(event)) else return
 
   // The repeats of a held key mustn't reach the browser either, where a "/" may start a search.

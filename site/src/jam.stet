@@ -145,6 +145,20 @@ spec fn names_trunks_once(order: [Int], trunk_count: Int) -> Bool {
 
 pub data Slide { trunk: Int, from: Note, to: Note }
 
+// The slide that brings a trunk up to date, if it last had the note `from`.
+pub fn Jam.slide_from(self, trunk: Int, from: Note) -> Slide? {
+  // A slide never goes to a note that its trunk doesn't have, and no freed trunk slides.
+  claim if result is some(slide) {
+    @is_wedged(trunk) and slide == Slide { trunk, from, to: @note(trunk) } and slide.to != from
+  } else {
+    not @is_wedged(trunk) or @note(trunk) == from
+  }
+
+  if not @is_wedged(trunk) { return none }
+  to = @note(trunk)
+  if to == from { none } else { Slide { trunk, from, to } }
+}
+
 // The trunks that are still wedged in `after`, and have a new note there.
 pub fn slides(before: Jam, after: Jam) -> List<Slide> {
   require before.timbers.size == after.timbers.size

@@ -47,3 +47,9 @@ test "a freed trunk keeps the note and load of the level at which it came loose"
   expect jam.eddy.floaters.map(floater => floater.note) == [:c4, :a2]
   expect [4, 0].map(id => jam.last_load(id)) == [570, 100]
 }
+
+test "a slide that has waited goes to its trunk's note, unless it's there already or has been freed" {
+  jam = after_freeing(diamond, [1])
+  expect jam.slide_from(2, :e5) == Slide { trunk: 2, from: :e5, to: :a3 }
+  expect jam.slide_from(2, :a3) is none and jam.slide_from(1, :e5) is none
+}

@@ -5,7 +5,9 @@ import ./brush
 import ./chimes
 import ./geometry { Line, Point }
 import ./jam { Jam, Slide }
+import ./level { Level }
 import ./reach { Target }
+import ./scale { Note }
 import ./speaker { Sound }
 import ./stage
 import ./tangle
@@ -15,9 +17,24 @@ const most_steps_back_to_a_tune = 10
 
 pub live seed = address.read_seed(router.query("jam"))
 pub live trunks = tangle.pile_up(@seed)
-live freed = address.read_tune(router.query("jam"), router.query("freed") else "", @trunks, water: router.query("water"), digits: router.query("levels"))
+
+live freed = address.read_tune(
+  router.query("jam"),
+  router.query("freed") else "",
+  @trunks,
+  water: router.query("water"),
+  digits: router.query("levels"),
+)
+
 pub live damage = @freed.damage
-pub live log_jam = jam.after_freeing(tangle.timbers(@trunks), @freed.order, levels: @freed.levels, water: @freed.water)
+
+pub live log_jam = jam.after_freeing(
+  tangle.timbers(@trunks),
+  @freed.order,
+  levels: @freed.levels,
+  water: @freed.water,
+)
+
 pub live is_whole = @log_jam.eddy.floaters.is_empty()
 pub live targets = @log_jam.wedged().map(trunk => Target { trunk, line: line_of(trunk) })
 
@@ -30,8 +47,9 @@ pub var has_freed = false
 pub var last_touched: Int? = none
 pub var layout = layout_for_window()
 
-// The slides that haven't been heard yet, by their trunks.
-var waiting_slides = Map<Int, Slide>()
+// The slides that haven't been heard yet, as each trunk's old note. Where one goes isn't kept,
+// since that may change while it waits.
+var waiting_slides = Map<Int, Note>()
 
 var jams_since_a_tune = 0
 
@@ -57,36 +75,57 @@ pub fn ring(trunk: Int, near: Point? = none, strength: F64 = 1.0, delay: F64 = 0
   place = line_of(trunk).nearest_to(near else grip_of(trunk))
 
   // A trunk that's waiting to slide does so now, or it would go back to its old note afterward.
-  from = @waiting_slides.swap_remove(trunk)?.from
-  sound = Sound { voice: :ring, note: @log_jam.note(trunk), from, strength, delay }
+  // It takes no delay, in which its note could change again.
+  from = take_slide(trunk)?.from
+  var sound = Sound { voice: :ring, note: @log_jam.note(trunk), from, strength }
+  if from is none { sound.delay = delay }
   chimes.strike(trunk, place, sound)
   @last_touched = trunk
 }
 
-// Lets a trunk go. Those that it retunes slide to their new notes, one after another downstream.
 pub fn free(trunk: Int) {
   var after = copy @log_jam
   if not after.free(trunk) { return }
-  play_in_turn(jam.slides(@log_jam, after))
   @last_touched = trunk
   @has_freed = true
-  router.replace(query_for(after))
+  change_to(after)
 }
 
-pub fn query_for(state: Jam) -> Href { address.write(@seed, state.water, state.levels, address.write_order(state.eddy.trunks(), @trunks)) }
+pub fn set_water(water: Level) {
+  if water == @log_jam.water { return }
+  var after = copy @log_jam
+  after.set_water(water)
+  chimes.wake()
+  change_to(after)
+}
+
+// The trunks that are retuned slide to their new notes, one after another downstream.
+fn change_to(after: Jam) {
+  slides = jam.slides(@log_jam, after)
+  router.replace(query_for(after))
+  play_in_turn(slides)
+}
+
+pub fn query_for(state: Jam) -> Href {
+  address.write(@seed, state.water, state.levels, address.write_order(state.eddy.trunks(), @trunks))
+}
 
 action play_in_turn(take slides: List<Slide>) {
   overlap if running
 
-  for slide in slides { @waiting_slides[slide.trunk] = slide }
+  for slide in slides { _ = @waiting_slides.get_or_insert(slide.trunk, slide.from) }
   for Slide { trunk, .. } in slides {
-    if @waiting_slides.swap_remove(trunk) is some(slide) {
+    if take_slide(trunk) is some(slide) {
       sound = Sound { voice: :ring, note: slide.to, from: slide.from, strength: 0.6 }
       chimes.strike(trunk, grip_of(trunk), sound)
     }
 
     await sleep(800ms / slides.size)
   }
+}
+
+fn take_slide(trunk: Int) -> Slide? {
+  @log_jam.slide_from(trunk, try @waiting_slides.swap_remove(trunk))
 }
 
 pub fn rebuild() { open(@seed) }

@@ -1,0 +1,74 @@
+/* It stands to the left of the eddy, below any jam and above the notice. */
+.gauge {
+  --painting: calc(100% - var(--footer-room));
+  --top: calc(0.615 * var(--painting));
+
+  position: absolute;
+  top: var(--top);
+  left: clamp(2px, 8vw - 27px, 1.8rem);
+  display: flex;
+  flex-direction: column;
+  width: 4.25em;
+  height: min(12.25rem, 100% - var(--top) - 7.1rem);
+  font-size: clamp(0.75rem, 2.1vmin, 1rem);
+  font-style: italic;
+  line-height: 1.15;
+  text-align: center;
+  user-select: none;
+  -webkit-user-select: none;
+}
+
+.gauge p {
+  margin: 0;
+  color: var(--soft-ink);
+  text-shadow: 0 0 4px var(--paper), 0 0 8px var(--paper), 0 0 12px var(--paper);
+}
+
+.gauge button {
+  flex: 1;
+  min-width: 0;
+  min-height: 0;
+  padding: 0;
+  border: 1px solid color-mix(in srgb, var(--ink) 30%, var(--paper));
+  border-radius: 0;
+  background: var(--paper);
+  color: var(--ink);
+  font: inherit;
+  text-align: center;
+  touch-action: manipulation;
+}
+
+.gauge button + button { margin-top: -1px }
+.gauge button:focus-visible { z-index: 1 }
+.gauge .underwater { background: color-mix(in srgb, var(--ink) 12%, var(--paper)) }
+.gauge [aria-pressed="true"] { background: var(--soft-ink); color: var(--paper) }
+
+@media (forced-colors: active) {
+  .gauge [aria-pressed="true"] { text-decoration: underline }
+}
+
+/* The tall stage's jam ends a little higher. */
+@media (aspect-ratio < 4 / 5) {
+  .gauge { --top: calc(0.596 * var(--painting)) }
+}
+
+/* A low, wide window has more room beside the jam than below it. */
+@media (min-aspect-ratio: 3 / 2) and (max-height: 48em) {
+  .gauge { --top: max(3.9rem, 50% - 7.5rem); left: 0.75rem; height: min(12.25rem, 100% - 10.5rem) }
+}
+
+/* A slim one has none beside the eddy, so the gauge lies above the jam, and rises to the right. */
+@media (max-aspect-ratio: 20 / 37) {
+  .gauge {
+    --top: 3.9rem;
+
+    left: 50%;
+    flex-direction: row-reverse;
+    width: 18rem;
+    height: clamp(1.75rem, 0.142 * var(--painting) - var(--top), 2.75rem);
+    translate: -50% 0;
+  }
+
+  .gauge p { order: 1; align-self: center; margin-right: 0.6em }
+  .gauge button + button { margin: 0 -1px 0 0 }
+}
