@@ -22,7 +22,7 @@ view Page() {
     on.keyup={hands.key_up(event)}
     on.pointerup={chimes.wake()}
   >
-    <Scenery stage={river.layout}/>
+    <Scenery stage={river.layout} water={river.log_jam.water}/>
     <div
       class="river"
       class.over-trunk={hands.is_over_trunk}

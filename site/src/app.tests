@@ -169,7 +169,12 @@ test "the gauge covers no words, no button and nowhere that a trunk could be, at
   set_time_limit(120s)
   tab = open_blank_tab()
   if each(false, true) { tab.add_touch_screen() }
-  (link, is_played) = each(("/?jam=5&freed=tqp", false), ("/?jam=5&freed=tqp", true), ("/?jam=x", false), ("/?freed=cvxzbhfsagdtyeqwurp", false))
+  (link, is_played) = each(
+    ("/?jam=5&freed=tqp", false),
+    ("/?jam=5&freed=tqp", true),
+    ("/?jam=x", false),
+    ("/?freed=cvxzbhfsagdtyeqwurp", false),
+  )
   tab.visit(link)
   tab.set_frame_rate(4)
 

@@ -8,9 +8,9 @@
   left: clamp(2px, 8vw - 27px, 1.8rem);
   display: flex;
   flex-direction: column;
-  width: 4.25em;
+  width: clamp(3.2rem, 10vmin, 5rem);
   height: min(12.25rem, 100% - var(--top) - 7.1rem);
-  font-size: clamp(0.75rem, 2.1vmin, 1rem);
+  font-size: clamp(0.7rem, 2.1vmin, 1rem);
   font-style: italic;
   line-height: 1.15;
   text-align: center;

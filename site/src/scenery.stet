@@ -1,8 +1,11 @@
-// The mountains and the banks. They never move, so they have a layer that's painted just once.
+// The mountains, the banks and the water. They never move, so they have a layer that's painted just
+// once for each level.
 import ./brush
 import ./geometry { Line, Point }
 import ./ink { Ink, Layer, Rock }
 import ./landscape
+import ./level { Level }
+import ./spate
 import ./stage { Stage }
 
 // Each row of these lists is x and y, and then a width, a height or both. The far ones come first.
@@ -55,14 +58,17 @@ const boughs = [
   (570.0, -207.0, 130.0), (525.0, -148.0, 100.0), (700.0, -184.0, 95.0), (615.0, -178.0, 50.0),
 ]
 
-pub view Scenery(stage: Stage) {
+pub view Scenery(stage: Stage, water: Level) {
   <Layer stage={stage} class="scenery" aria-hidden="true">
     <Washes/>
     <g transform="scale({stage.stretch.x} {stage.stretch.y})">
       <Mountains/>
       for i, (x, y) in woods key i { <Wood foot={Point(x, y)} seed={i}/> }
       <Pine/>
-      <Banks/>
+      <Banks water={water}/>
+      if water != :low {
+        <path class="streaks" d={spate.streaks(water)} opacity="0.36"/>
+      }
     </g>
   </Layer>
   <div class="mist"></div>
@@ -111,7 +117,7 @@ view Pine() {
   </g>
 }
 
-view Banks() {
+view Banks(water: Level) {
   for i, (x, y, width, height) in boulders key i {
     <ellipse
       cx={x + width * 0.5 * x.sign()}
@@ -122,10 +128,24 @@ view Banks() {
     />
   }
   for i, (x, y, width, height) in boulders key i {
-    <Rock foot={Point(x, y)} width={width} height={height} seed={i}/>
+    <Awash foot={Point(x, y)} width={width} water={water} seed={i}>
+      <Rock foot={Point(x, y)} width={width} height={height} seed={i}/>
+    </Awash>
   }
   for i, (x, y, height) in reed_beds key i {
     <path d={landscape.reeds(Point(x, y), height, i)} opacity="0.6"/>
     <path d={landscape.ripples(Point(x, y + 4.0), 90.0, i)} opacity="0.25"/>
+  }
+}
+
+// Shows only as much of a boulder as stands above the water.
+view Awash(foot: Point, width: F64, water: Level, seed: Int, children: view()) {
+  <g clip-path={if water != :low { "url(#dry-{seed})" }}>
+    children()
+  </g>
+  if water != :low {
+    wave = spate.wave(foot, width, water, seed)
+    <clipPath id="dry-{seed}"><path d={wave.above}/></clipPath>
+    <path class="wave" d={wave.marks} opacity="0.45"/>
   }
 }
