@@ -37,20 +37,48 @@ pub fn read_tune(
   claim if result.damage is none { spells(letters, result.order, trunks) }
   claim every at, id in result.order { 0 <= id < trunks.size and not result.order[..at].has(id) }
 
+  // Its water and levels are just what their digits say, or Low if they're left out.
+  claim result.levels.size == result.order.size
+  claim if result.damage is none {
+    if water is some(text) { text.bytes == [result.water.digit] } else { result.water == :low }
+  }
+
+  claim if result.damage is none {
+    if digits is some(text) {
+      text.size == result.levels.size
+        and every at, level in result.levels { text[at] == level.digit }
+    } else {
+      every level in result.levels { level == :low }
+    }
+  }
+
   // There are no false alarms.
   claim if result.damage == :letters { not are_distinct_letters(letters, trunks) }
+  claim if result.damage == :levels { digits is some(text) and not are_digits(text, letters.size) }
+  claim if result.damage == :water {
+    water is some(text) and not are_digits(text, 1) and result.water == :low
+  }
 
   if given_seed(jam) is none {
     return Tune { order: [], levels: [], water: :low, damage: :jam }
   }
 
-  given_levels = first_bytes(digits else "").map(level_of)
-  var order = List<Int>(), levels = List<Level>()
-  for at, byte in first_bytes(letters) {
-    id = trunks.find_where(trunk => trunk.letter.bytes == [byte]) else continue
-    if order.has(id) { continue }
-    order.push(id)
-    levels.push(if given_levels.get(at) is some(some(level)) { level } else { :low })
+  marks = (digits else "").bytes.filter(starts_a_character)
+  var order = List<Int>(), levels = List<Level>(), skipped = 0
+  for done, byte in letters.bytes {
+    invariant levels.size == order.size and 0 <= skipped <= done - order.size
+    invariant if order.size == done { spells(letters.bytes[..done], order, trunks) }
+    invariant if are_distinct_letters(letters, trunks) { order.size == done }
+    invariant if skipped == 0 {
+      every at, level in levels { level == (level_at(marks, at) else :low) }
+    }
+
+    if trunks.find_where(trunk => trunk.letter.bytes == [byte]) is some(id) and not order.has(id) {
+      levels.push(level_at(marks, order.size + skipped) else :low)
+      order.push(id)
+    } else if starts_a_character(byte) {
+      skipped += 1
+    }
   }
 
   damage: Damage? = if order.size < letters.size {
@@ -70,9 +98,9 @@ pub fn read_tune(
 // The parts that are left out mean Low, or that nothing has been freed.
 pub fn write(seed: Int, water: Level, levels: [Level], letters: Str) -> Href {
   var query = "?jam={seed}"
-  if water != :low { query.add("&water={Int(water)}") }
+  if water != :low { query.add("&water={Char(water.digit)}") }
   if levels.any(level => level != :low) {
-    query.add("&levels={levels.map(level => "{Int(level)}").join("")}")
+    query.add("&levels={levels.map(level => "{Char(level.digit)}").join("")}")
   }
 
   if not letters.is_empty() { query.add("&freed={letters}") }
@@ -94,16 +122,12 @@ fn given_water(water: Str?) -> Level? {
   level_of(digit)
 }
 
-table level_of(digit: u8) -> Level? {
-  '0'  => :low
-  '1'  => :middling
-  '2'  => :high
-  '3'  => :flood
-  else => none
-}
+fn level_of(digit: u8) -> Level? { Level.all.first_where(level => level.digit == digit) }
 
-// The first byte of each character, so that a stray "é" takes one position and not two.
-fn first_bytes(text: Str) -> List<u8> { text.bytes.filter(byte => byte is not 0x80..=0xbf) }
+fn level_at(digits: [u8], position: Int) -> Level? { level_of(try digits.get(position)) }
+
+// A stray "é" has two bytes, but takes only one position.
+fn starts_a_character(byte: u8) -> Bool { byte is not 0x80..=0xbf }
 
 spec fn names_a_jam(text: [u8]) -> Bool {
   parsed_int(text) is some(number) and 0 <= number <= 4_294_967_295
@@ -117,4 +141,8 @@ spec fn are_distinct_letters(letters: [u8], trunks: [Trunk]) -> Bool {
   every at, byte in letters {
     not letters[..at].has(byte) and any trunk in trunks { trunk.letter.bytes == [byte] }
   }
+}
+
+spec fn are_digits(text: [u8], count: Int) -> Bool {
+  text.size == count and every byte in text { byte is '0'..='3' }
 }

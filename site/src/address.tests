@@ -256,3 +256,35 @@ test "any letters and digits are paired by position, and written back without da
   expect "{write(5, :high, tune.levels, write_order(tune.order, trunks))}"
     == "?jam=5&water=2{levels}{freed}"
 }
+
+type Move = set_water(Level) | free(u8)
+
+fn part_of(query: Str, name: Str) -> Text? {
+  part = try query[1..].split('&').list().first_where(part => part.starts_with("{name}="))
+  part.cut('=').1
+}
+
+test "however a jam is played, its link opens the same water, loads and tune" (
+  seed: u32,
+  moves: List<Move>,
+) {
+  trunks = tangle.pile_up(seed)
+  var played = after_freeing(tangle.timbers(trunks), [])
+  for move in moves {
+    match move {
+      :set_water(level) => played.set_water(level)
+      :free(id) => _ = played.free(id % 18)
+    }
+  }
+
+  query = "{write(seed, played.water, played.levels, write_order(played.eddy.trunks(), trunks))}"
+  tune = read_tune(
+    part_of(query, "jam"),
+    part_of(query, "freed") else "",
+    trunks,
+    water: part_of(query, "water"),
+    digits: part_of(query, "levels"),
+  )
+  expect read_seed(part_of(query, "jam")) == seed and tune.damage is none
+  expect after_freeing(played.timbers, tune.order, levels: tune.levels, water: tune.water) == played
+}

@@ -1,7 +1,7 @@
 // The rules of the instrument: what each trunk bears and sings, and what freeing one does.
 import ./eddy { Eddy }
 import ./level { Level }
-import ./loads { Bearing, Timber, load_on, weigh }
+import ./loads { Bearing, Timber, higher_water_never_lightens, load_on, weigh }
 import ./scale { Note, note_for }
 
 // Loads and notes are never stored, so they can't fall out of step with the trunks. `water` is the
@@ -74,6 +74,26 @@ pub fn Jam.set_water(edit self, water: Level) {
   claim @timbers == old @timbers and identical(@eddy, old @eddy) and @levels == old @levels
 
   @water = water
+}
+
+pub proof fn raising_the_water_never_lowers_a_note(before: Jam, after: Jam, id: Int) {
+  require before.is_wedged(id) and Int(before.water) <= Int(after.water)
+  require after.timbers == before.timbers and identical(after.eddy, before.eddy)
+
+  // These are what `Jam.load` and `Jam.note` are claimed to go by.
+  spec old_load = load_on(before.timbers, before.eddy.trunks(), before.water, id)
+  spec new_load = load_on(after.timbers, after.eddy.trunks(), after.water, id)
+  claim new_load >= old_load
+  claim every from: Note {
+    every to: Note {
+      if is_note_of(from, old_load) and is_note_of(to, new_load) { to.semitone >= from.semitone }
+    }
+  }
+
+  // Returning to a level restores every load, wherever the water has been meanwhile.
+  claim if after.water == before.water { new_load == old_load }
+
+  higher_water_never_lightens(before.timbers, before.eddy.trunks(), before.water, after.water, id)
 }
 
 // What a trunk bore just before it was freed.

@@ -42,6 +42,9 @@ spec fn share_of(load: Int, supports: [Int], id: Int) -> Int {
 // The water leans on every wedged trunk. Those farthest downstream lodged first, and take the odd
 // kilograms.
 spec fn push_on(timbers: [Timber], freed: [Int], water: Level, id: Int) -> Int {
+  // So a link from before there was any water has the loads that it always had.
+  claim if water == :low { result == 0 }
+
   share_of(water.push, range_list(0, timbers.size).filter(other => not freed.has(other)), id)
 }
 
@@ -68,6 +71,39 @@ spec fn load_so_far(timbers: [Timber], freed: [Int], water: Level, id: Int, coun
     + share_of(upper_load, supports_of(timbers, freed, upper), id)
 }
 
+pub proof fn higher_water_never_lightens(
+  timbers: [Timber],
+  freed: [Int],
+  lower: Level,
+  higher: Level,
+  id: Int,
+) {
+  require 0 <= id < timbers.size and Int(lower) <= Int(higher)
+  claim 0 <= load_on(timbers, freed, lower, id) <= load_on(timbers, freed, higher, id)
+
+  takes_no_smaller_shares(timbers, freed, lower, higher, id, id)
+}
+
+proof fn takes_no_smaller_shares(
+  timbers: [Timber],
+  freed: [Int],
+  lower: Level,
+  higher: Level,
+  id: Int,
+  count: Int,
+) {
+  require 0 <= count <= id < timbers.size and lower.push <= higher.push
+  decreases count
+  claim 0
+    <= load_so_far(timbers, freed, lower, id, count)
+    <= load_so_far(timbers, freed, higher, id, count)
+
+  if count == 0 { return }
+  upper = count - 1
+  takes_no_smaller_shares(timbers, freed, lower, higher, upper, upper)
+  takes_no_smaller_shares(timbers, freed, lower, higher, id, upper)
+}
+
 // Works out what each trunk bears once those in `freed` have gone.
 pub fn weigh(timbers: [Timber], freed: [Int], water: Level) -> List<Bearing> {
   spec weights = own_weights(timbers, freed)
@@ -88,7 +124,9 @@ pub fn weigh(timbers: [Timber], freed: [Int], water: Level) -> List<Bearing> {
 
   // This is the weight that has reached each trunk, and hasn't yet been passed on.
   var pending = own_weights(timbers, freed)
-  wedged = List.filled_by(timbers.size, id => id).filter(id => not freed.has(id))
+  ids = List.filled_by(timbers.size, id => id)
+  prove ids == range_list(0, timbers.size)
+  wedged = ids.filter(id => not freed.has(id))
   if not wedged.is_empty() { share_out(water.push, wedged, edit pending) }
 
   var bearings = List<Bearing>()
