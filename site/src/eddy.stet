@@ -75,6 +75,8 @@ pub proof fn the_turn_passes_with_each_knock(eddy: Eddy, beat: Int) {
   }
 
   place = beat.floor_mod(eddy.circuit())
+
+  // The next beat is one place on, or else begins a new circuit.
   prove (beat + 1).floor_mod(eddy.circuit())
     == if place + 1 == eddy.circuit() { 0 } else { place + 1 }
 }
