@@ -12,6 +12,7 @@ pub Listener is Speaker {
   fn wake(self) {}
   fn set_muted(self, _is_muted: Bool) {}
   fn play(self, _sound: Sound) {}
+  fn drop_late_slides(self) {}
 }
 
 // The notes that have been played in a voice. A slide reads as "C4>E4".

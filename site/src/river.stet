@@ -8,7 +8,7 @@ import ./jam { Jam, Slide }
 import ./level { Level }
 import ./reach { Target }
 import ./scale { Note }
-import ./speaker { Sound }
+import ./speaker { Sound, Speaker }
 import ./stage
 import ./tangle
 
@@ -103,6 +103,7 @@ pub fn set_water(water: Level) {
 fn change_to(after: Jam) {
   slides = jam.slides(@log_jam, after)
   router.replace(query_for(after))
+  Speaker.drop_late_slides()
   play_in_turn(slides)
 }
 

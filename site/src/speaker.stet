@@ -19,6 +19,9 @@ pub port Speaker {
   wake()
   play(sound: Sound)
   set_muted(is_muted: Bool)
+
+  // Forgets the slides that are waiting for the browser to allow sound.
+  drop_late_slides()
 }
 
 pub data WebAudio {}
@@ -26,9 +29,12 @@ pub data WebAudio {}
 pub WebAudio is Speaker {
   fn wake(self) { start() }
   fn play(self, sound: Sound) { schedule(sound) }
+
   fn set_muted(self, is_muted: Bool) {
     fade_to(if is_muted { 0.0 } else { 1.0 })
   }
+
+  fn drop_late_slides(self) { speaker.notes_waiting.retain(sound => sound.from is none) }
 }
 
 data Mixer { context: AudioContext, input: GainNode, output: GainNode }

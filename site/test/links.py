@@ -46,7 +46,8 @@ class Links(unittest.TestCase):
                 self.assertIn(f"This browser wouldn't copy it. {advice}", tab.evaluate(NEXT_TOAST))
 
     def test_the_longest_link_fits_its_toast_on_a_phone(self):
-        tab = Tab(self.browser, "/?jam=4294967295&freed=qwertyuasdfghzxcvbp", LOCKED_CLIPBOARD)
+        link = f"/?jam=4294967295&water=3&levels={'3' * 19}&freed=qwertyuasdfghzxcvbp"
+        tab = Tab(self.browser, link, LOCKED_CLIPBOARD)
         tab.click("Copy a link")
         tab.evaluate(NEXT_TOAST)
         phone = {"width": 360, "height": 640, "deviceScaleFactor": 1, "mobile": False}

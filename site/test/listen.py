@@ -12,6 +12,13 @@ IN_TUNE = 0.05
 AUDIBLE = 0.05
 SILENT = 0.0001
 
+ALL_BUT_R = "cvxzbhfsagdtyeqwu"
+
+# Both keys go down before the browser can answer a request to resume the sound.
+UP_AND_DOWN_AT_ONCE = """for (const key of ["ArrowUp", "ArrowDown"]) {
+  river.dispatchEvent(new KeyboardEvent("keydown", { key, code: key, bubbles: true }))
+}"""
+
 
 class Listening(unittest.TestCase):
     @classmethod
@@ -75,6 +82,26 @@ class Listening(unittest.TestCase):
             self.assert_sings(tape.between(start + 2, start + 2.4), new)
             slid, rung = (tape.between(at, at + 0.03).peak() for at in [start, start + 2])
             self.assertLess(slid, 0.8 * rung)
+
+    def test_raising_the_water_turns_the_sound_on_and_starts_a_slide(self):
+        tab = Tab(self.browser, f"/?water=2&freed={ALL_BUT_R}")
+        tab.press("ArrowUp")
+        tab.wait(0.2)
+        self.assert_sings(tab.finish().between(0, 0.1), "A4")
+
+    def test_a_slide_that_waits_for_paused_sound_is_dropped_if_the_water_changes_again(self):
+        def up_and_down_from(water):
+            tab = self.open_with_sound(f"/?water={water}&freed={ALL_BUT_R}")
+            tab.pause_sound()
+            tab.evaluate(UP_AND_DOWN_AT_ONCE)
+            tab.wait(0.2)
+            return tab.finish()
+
+        # At Flood, Up does nothing, so there's only R's slide down from D5.
+        there_and_back, only_back = up_and_down_from(2), up_and_down_from(3)
+        self.assert_sings(only_back.between(0, 0.1), "D5")
+        differences = (abs(a - b) for a, b in zip(there_and_back.left, only_back.left))
+        self.assertLess(max(differences), SILENT)
 
     def test_mute_silences_everything_and_unmute_brings_it_back(self):
         tab = self.open_with_sound("/?freed=cvxzbhfsagdteyquw")
