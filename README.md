@@ -54,6 +54,8 @@ freeing can retune distant trunks.
   whole jam untouched. Back restores the level with the tune.
 - An arrow key moves one level for each press, however long it's held. Asking for the level that the
   water already has does nothing.
+- Higher water climbs the boulders, and has more, longer and bolder streaks. They don't move.
+- The gauge stands at the window's left edge, or lies above the jam on a tall, slim phone.
 
 ## Limits
 
@@ -95,23 +97,28 @@ no extra parts. If the browser won't copy it and the address is damaged, the pag
 
 ## The rules
 
-These are proved, for every jam. The files are in site/src.
+These are proved, for every jam, and at every level of the water unless they say otherwise. The files
+are in site/src.
 
 | Rule | Where |
 |-|-|
 | Every note is in A minor pentatonic, and no two are a semitone or a tritone apart. | scale.stet |
 | More load never gives a lower note or paler ink, and darker ink never goes with a lower note. | scale.stet |
 | Up to 2,300 kg, another 100 kg always gives darker ink. From 120 kg to there, a third more load always gives a higher note. | scale.stet |
-| A wedged trunk bears exactly its own weight and an even share, to the kilogram, from each trunk that leans on it. No weight passes to a trunk that isn't touched. | loads.stet |
-| A trunk is aground just when it has no support, and the rocks bear exactly what the jam weighs. | loads.stet |
-| A freeing changes a wedged trunk's load only if one that leaned on it has gone, has lost a support, or has had its own load changed. A heap that no wedged trunks join to the freed one keeps all its loads. | shifts.stet |
+| A wedged trunk bears exactly its own weight and an even share, to the kilogram, of the water's push and from each trunk that leans on it. At Low there's no push. No weight passes to a trunk that isn't touched. | loads.stet |
+| A trunk is aground just when it has no support, and the rocks bear exactly what the jam weighs, plus the push while any trunk is wedged. | loads.stet |
+| Raising the water never lessens a wedged trunk's load or lowers its note. Returning to a level with nothing freed meanwhile restores every load. | loads.stet, jam.stet |
+| Changing the water frees no trunk, and changes no note or beat in the eddy, nor the level at which a trunk came loose. | jam.stet |
+| At Low, a freeing changes a wedged trunk's load only if one that leaned on it has gone, has lost a support, or has had its own load changed. A heap that no wedged trunks join to the freed one keeps all its loads. Above Low, that holds for a trunk or a heap whose shares of the push haven't changed. | shifts.stet |
 | A trunk sings the note for its load, so it changes note only when its load changes. Each trunk that changes gets a slide, which goes the way its load went. | jam.stet |
+| When a slide's turn comes, it goes to the note that its trunk has then. It's dropped just when the trunk has been freed, or is back at the note that it was to leave. | jam.stet |
 | Any wedged trunk can be freed, and no other goes with it. So any order clears the jam, which counts as cleared only when every trunk has gone. | jam.stet |
-| A freed trunk joins the end of the eddy with its last note, and the trunks before it don't change. That holds too for a jam that's rebuilt from a link's order. The load that it's shaded by has that same note. | jam.stet |
+| A freed trunk joins the end of the eddy with its last note, and the trunks before it don't change. That holds too for a jam that's rebuilt from a link's order and levels. The load that it's shaded by has that same note. | jam.stet |
 | Each trunk in the eddy has exactly one beat in every circuit, in the order they were freed. Each follows the one before by that one's length in beats, and a circuit is 32 beats for any tune that fits. | eddy.stet |
 | The eddy's clock hands out each knock that's due once, in order, and none for a trunk that's still drifting down. Once all have arrived they take turns in the order they were freed, however the frames fall. | current.stet |
-| A link's jam is called damaged just when it's given and isn't a whole number from 0 to 4,294,967,295. It's then read as the first jam, with nothing freed. Otherwise it's read as the number given, or as the first jam if there's none. | address.stet |
+| A link's jam is called damaged just when it's given and isn't a whole number from 0 to 4,294,967,295. It's then read as the first jam, at Low, with nothing freed. Otherwise it's read as the number given, or as the first jam if there's none. | address.stet |
 | A link that isn't called damaged is read as exactly the trunks that its letters spell, in order. Letters that are each a trunk's, with no repeat, are never called damaged. | address.stet |
+| A link that isn't called damaged is read as exactly the water and levels that its digits give, or as Low where a part is left out. A `water` of one digit from 0 to 3 is never called damaged, and nor is a `levels` with one for each letter. | address.stet |
 
 The proofs stop here:
 
@@ -133,13 +140,17 @@ These are only tested:
   links. slow/sent_jams.sh pins the letters, weights, lengths in beats and crossings of all 100,000
   jams that "New jam" offers, and `stet test --scripts` does so for every thirteenth. That runs as
   native code, while the five links are played on the page.
-- **What the page does with a link.** That it takes the jam and the letters from the address, plays
-  what's left of damaged letters, and shows and ends the notice. That no link that it writes or
-  copies is damaged. The notice is put in an alert after the page has loaded, but no real screen
-  reader has been tried.
-- **The layout.** That the sound button, the notice, the hint and the score keep clear of each other
-  and of the trunks, at eleven window sizes, and that a full score's names stay apart, at six. Other
-  sizes and other fonts may fit less well.
+- **What the page does with a link.** That it takes each part from the address, plays what's left of
+  damaged letters and levels, paired by position, and shows and ends the notice. That a link that it
+  writes or copies is undamaged, and opens the same water, loads and tune. The notice is put in an
+  alert after the page has loaded, but no real screen reader has been tried.
+- **Changing the water.** The gauge and the arrow keys, holds that carry on, what Back restores, and
+  that the page starts no stale slide when changes and freeings come quickly. The gauge names its
+  level in a status for screen readers.
+- **The layout.** That the gauge, the sound button, the notice, the hint and the score keep clear of
+  each other and of the trunks, at eleven window sizes. That a full score's names stay apart, at
+  six, and that the gauge's buttons are at least 44 pixels each way, at four. Other sizes and other
+  fonts may fit less well.
 - When the hint shows.
 - That the eddy pauses in a hidden tab, and moves on by at most one beat when the tab comes back.
 - That a trunk meets the stone as it sounds, and is never first heard before one freed earlier.
@@ -156,4 +167,7 @@ These are only tested:
 The page uses the starter's look, icons, dialog, tooltips and toasts. It leaves out
 widgets/shortcuts, which runs a command when a key goes down, since these keys are held and let go.
 The notice of a damaged link isn't a toast, since toasts float over the page and pile up, and the
-notice has to keep clear of the trunks, the hint and the score.
+notice has to keep clear of the trunks, the hint and the score. The gauge is four of the look's
+plain buttons. It isn't a select from widgets/menus, whose list would float over the trunks and take
+their letters, or widgets/tabs, whose arrows wrap around at the ends, or widgets/range_slider, which
+has two thumbs.
