@@ -61,15 +61,15 @@ freeing can retune distant trunks.
 
 - Weight passes one way, and only where center lines cross. Two trunks whose ink overlaps may pass
   none.
-- A freeing may retune nothing. A trunk that loses its last support keeps its load, and notes go in
-  steps, so a small change of load may leave one as it was.
+- A freeing may retune nothing. At Low, a trunk that loses its last support keeps its load. Notes go
+  in steps, so a small change of load may leave one as it was.
 - Pitch and ink stop rising at 2,300 kg.
 - The eddy pauses in a hidden tab.
 - Nothing is saved on the device. A tune is kept by its link, so going Back and then pressing
   "New jam" loses a tune whose link wasn't copied.
 - Keys play at full strength. Only a slow pointer or finger plays softly.
 
-Sent links must keep their tunes, so the first three can't change.
+Sent links must keep their tunes, so the first three can't change, and nor can the water's pushes.
 
 ## Links
 
