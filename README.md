@@ -20,10 +20,12 @@ It's written in Stet, whose pages are experimental. It has been tried only in Ch
   levers it loose. If you let go early, it stays.
 - **Compose.** A freed trunk knocks its last note on the stone every eight seconds. It takes one,
   two or three beats, by its length, and a whole jam fills the circuit.
+- **Put one back.** Press a note in the score, and its trunk is wedged again where it first lay.
 - **Raise the water.** Pick a level on the gauge, or press Up or Down, to lift a sagging tune.
 - **Keep it.** The address holds the jam, the water and your tune, so you can reload it or send it
-  to a friend. Back undoes "New jam" and "Rebuild this jam". After ten untouched jams in a row, each
-  new one replaces the last, so that your latest tune doesn't drop out of the browser's history.
+  to a friend. Back undoes "New jam", "Rebuild this jam" and a press on a note. After ten untouched
+  jams in a row, each new one replaces the last, so that your latest tune doesn't drop out of the
+  browser's history.
 
 A hint says how to play. A whole jam always shows it. Any other shows it while a trunk is wedged,
 until you've freed one since the page loaded. The hint, the sound button and any notice keep clear
@@ -31,6 +33,25 @@ of the trunks: beside the eddy in a wide window, and below it in a narrow one.
 
 A trunk bears its own weight, and an even share of the load of each trunk that lodged across it
 later. One with nothing left to lean on runs aground on a rock, so nothing ever collapses.
+
+## Putting a trunk back
+
+**A question for the owner:** should the later notes stay as they are? Here they do, since a freed
+trunk knocks its last note. On jam 5, freeing U and then Y scores E3, D3. Putting U back leaves D3,
+though freeing Y alone would have given A3. It costs a new part in some links, `loads` (see Links).
+
+- Each note in the score is a button, named as in "Put back trunk Q, E3". One press, by pointer,
+  finger, Enter or Space, puts back one trunk, however long it's held. A pointer or a finger that
+  slides off the note puts back none. The focus then goes to the river.
+- The trunk leaves the eddy at once, even if it's still drifting down, and needs no logger. The
+  press turns the sound on. The trunk rings once, with the note for the load that it bears now, and
+  the wedged trunks whose notes change slide. If it's freed again, it joins the end of the tune.
+- The other freed trunks keep their notes, shades and order, and the later ones close up. None loses
+  its turn: if the next to knock would be carried past the stone, the eddy turns back to meet it, by
+  three beats at most.
+- The water stays at its level, and a hold on another trunk carries on. A hold on the same trunk
+  ends, or a key that was still down would free it again.
+- Each press is one step for Back.
 
 ## The water
 
@@ -54,7 +75,8 @@ freeing can retune distant trunks.
   whole jam untouched. Back restores the level with the tune.
 - An arrow key moves one level for each press, however long it's held. Asking for the level that the
   water already has does nothing.
-- Higher water climbs the boulders, and has more, longer and bolder streaks. They don't move.
+- Higher water climbs the boulders, and has more, longer and bolder streaks. They don't move,
+  and they fade out short of the ending's words.
 - The gauge stands at the window's left edge, or lies above the jam on a tall, slim phone.
 
 ## Limits
@@ -77,20 +99,25 @@ An address such as `?jam=5&water=1&levels=30&freed=tq` names a jam, the water's 
 at which each freed trunk came loose, and those trunks, in order. The page leaves out `water` at
 Low, and `levels` if they were all Low.
 
+Once a trunk has been put back, one that was freed after it may have come loose with a load that the
+order and levels no longer give. Just those trunks are listed in `loads`, in the tune's order, each
+with its kilograms, as in `?jam=5&loads=y204&freed=y`. The page leaves that out if there are none.
+
 | If | The page | And says |
 |-|-|-|
 | the jam is empty, or isn't a whole number from 0 to 4,294,967,295 | opens the first jam whole, at Low | "This link is damaged, so here is a fresh jam." |
 | anything among the letters is a repeat, or no trunk's small letter | skips it and its digit, and plays the rest | "Part of this link is damaged, so the tune may differ." |
 | `water` isn't exactly 0, 1, 2 or 3 | opens at Low | the same |
 | `levels` isn't exactly one such digit for each letter | pairs them by position, takes a bad or missing digit as Low, and drops spare ones | the same |
+| `loads` isn't exactly such a list, of freed letters and plain whole numbers | takes the number that follows each freed letter's first appearance, and works out any other load from the order and levels | the same |
 
 An address with no jam means the first one, and one with no `water` or `levels` means Low. That
-isn't damage, and nor is an empty list of letters, or an extra part such as `utm_source=mail`. A
-part's second appearance counts as an extra part. An empty `water` is damage, and so is an empty
-`levels` if there are letters. A stray character such as "é" takes one position.
+isn't damage, and nor is an empty list of letters or loads, or an extra part such as
+`utm_source=mail`. A part's second appearance counts as an extra part. An empty `water` is damage,
+and so is an empty `levels` if there are letters. A stray character such as "é" takes one position.
 
-The notice stays until it's dismissed, a trunk is freed, the water is changed, or the page turns to
-an undamaged address. Coming back to a damaged one shows it again.
+The notice stays until it's dismissed, a trunk is freed or put back, the water is changed, or the
+page turns to an undamaged address. Coming back to a damaged one shows it again.
 
 "Copy a link" writes a new link for the jam, water and tune that are on the page, with no damage and
 no extra parts. If the browser won't copy it and the address is damaged, the page shows the link.
