@@ -17,7 +17,8 @@ pub type Eddy { pub readonly floaters: List<Floater>, beats_filled: Int }
   claim every later in 0..@floaters.size {
     every earlier in 0..later { @floaters[earlier].start < @floaters[later].start }
   }
-  // Each takes just its own beats, with no gap before the next.
+  // Each takes just its own beats, with no gap before the first or the next.
+  claim if @floaters.first() is some(first) { first.start == 0 }
   claim every later in 1..@floaters.size {
     @floaters[later].start == @floaters[later - 1].start + @floaters[later - 1].beats
   }
@@ -30,6 +31,23 @@ pub fn Eddy.add(edit self, trunk: Int, note: Note, beats: Beats) {
 
   @floaters.push(Floater { trunk, note, start: @beats_filled, beats })
   @beats_filled += beats
+}
+
+// Takes out the trunk at `position`. Those behind it close up, and are otherwise as they were.
+pub fn Eddy.remove(edit self, position: Int) {
+  require 0 <= position < @floaters.size
+
+  claim @floaters.size == old @floaters.size - 1
+  claim every at in 0..position { @floaters[at] == old @floaters[at] }
+  claim every at in position..@floaters.size {
+    was = old @floaters[at + 1]
+    @floaters[at] == Floater { ..was, start: @floaters[at].start }
+      and @floaters[at].start == was.start - old @floaters[position].beats
+  }
+
+  gone = @floaters.remove(position)
+  for edit floater in @floaters[position..] { floater.start -= gone.beats }
+  @beats_filled -= gone.beats
 }
 
 // The ids of the trunks, in the order in which they came.

@@ -1,18 +1,21 @@
-// The rules of the instrument: what each trunk bears and sings, and what freeing one does.
+// The rules of the instrument: what each trunk bears and sings, and what freeing one or putting
+// it back does.
 import ./eddy { Eddy }
 import ./level { Level }
 import ./loads { Bearing, Timber, higher_water_never_lightens, load_on, weigh }
 import ./scale { Note, note_for }
 
-// Loads and notes are never stored, so they can't fall out of step with the trunks. `water` is the
-// level now, and `levels` has the one at which each trunk in the eddy came loose.
+// A wedged trunk's load and note are never stored, so they can't fall out of step with the trunks.
+// `water` is the level now. `levels` has the one at which each trunk in the eddy came loose, and
+// `last_loads` has what it bore then.
 pub type Jam {
   pub readonly timbers: List<Timber>,
   pub readonly water: Level,
   pub readonly eddy: Eddy,
   pub readonly levels: List<Level>,
+  pub readonly last_loads: List<Int>,
 }
-  claim @levels.size == @eddy.floaters.size
+  claim @levels.size == @eddy.floaters.size and @last_loads.size == @eddy.floaters.size
   // The eddy holds only this jam's trunks, and none of them twice.
   claim every floater in @eddy.floaters { 0 <= floater.trunk < @timbers.size }
   claim every later in 0..@eddy.floaters.size {
@@ -20,8 +23,7 @@ pub type Jam {
   }
   // However the jam was made, each freed trunk has the note of the load that it bore last.
   claim every at, floater in @eddy.floaters {
-    is_note_of(floater.note, load_on(@timbers, @eddy.trunks()[..at], @levels[at], floater.trunk))
-      and floater.beats == @timbers[floater.trunk].beats
+    floater.note == note_for(@last_loads[at]) and floater.beats == @timbers[floater.trunk].beats
   }
 
 // A load in a proof has no limit, so it can't be passed straight to `note_for`.
@@ -30,7 +32,7 @@ spec fn is_note_of(note: Note, exact_load: Int) -> Bool {
 }
 
 pub fn Jam.new(take timbers: List<Timber>) -> Jam {
-  Jam { timbers, water: :low, eddy: Eddy(), levels: [] }
+  Jam { timbers, water: :low, eddy: Eddy(), levels: [], last_loads: [] }
 }
 
 pub fn Jam.is_wedged(self, id: Int) -> Bool {
@@ -72,6 +74,7 @@ pub fn Jam.set_water(edit self, water: Level) {
   // The water frees no trunk, and changes none that's in the eddy.
   claim @water == water
   claim @timbers == old @timbers and identical(@eddy, old @eddy) and @levels == old @levels
+  claim @last_loads == old @last_loads
 
   @water = water
 }
@@ -103,9 +106,7 @@ pub fn Jam.last_load(self, id: Int) -> Int {
     if floater.trunk == id { floater.note == note_for(result) }
   }
 
-  order = @eddy.trunks()
-  turn = order.find(id) else panic("only a freed trunk has a last load")
-  weigh(@timbers, order[..turn], @levels[turn])[id].load
+  @last_loads[@eddy.trunks().find(id) else panic("only a freed trunk has a last load")]
 }
 
 // Moves a trunk from the jam to the eddy. Returns false if it wasn't in the jam.
@@ -121,15 +122,56 @@ pub fn Jam.free(edit self, id: Int) -> Bool {
       and @eddy.floaters[..@eddy.floaters.size - 1] == old @eddy.floaters
       and @eddy.floaters[@eddy.floaters.size - 1].note == old @note(id)
       and @levels == old @levels + [@water]
+      and @last_loads == old @last_loads + [old @load(id)]
   } else {
     identical(self, old self)
   }
 
   if not @is_wedged(id) { return false }
-  note = @note(id)
-  @eddy.add(id, note, @timbers[id].beats)
+  load = @load(id)
+  @eddy.add(id, note_for(load), @timbers[id].beats)
   @levels.push(@water)
+  @last_loads.push(load)
   true
+}
+
+// Moves a trunk from the eddy to the jam. Returns false if it wasn't in the eddy.
+pub fn Jam.put_back(edit self, id: Int) -> Bool {
+  // Any freed trunk can be put back, and no other comes with it.
+  claim result == old @eddy.trunks().has(id)
+  claim every other: Int {
+    @is_wedged(other) == (old @is_wedged(other) or (result and other == id))
+  }
+
+  claim @timbers == old @timbers and @water == old @water
+
+  // The rest of the tune keeps its order, and what its notes and shades go by.
+  claim if old @eddy.trunks().find(id) is some(turn) {
+    @eddy.trunks() == without(old @eddy.trunks(), turn)
+      and @levels == without(old @levels, turn)
+      and @last_loads == without(old @last_loads, turn)
+  } else {
+    identical(self, old self)
+  }
+
+  // Nobody loses a note that they liked.
+  claim every kept in old @eddy.floaters {
+    kept.trunk == id or any floater in @eddy.floaters {
+      floater.trunk == kept.trunk and floater.note == kept.note and floater.beats == kept.beats
+    }
+  }
+
+  position = @eddy.trunks().find(id) else return false
+  @eddy.remove(position)
+  _ = @levels.remove(position)
+  _ = @last_loads.remove(position)
+  true
+}
+
+spec fn without<T>(items: [T], at: Int) -> [T] {
+  require 0 <= at < items.size
+
+  items[..at] + items[at + 1..]
 }
 
 // The jam as it stands once the trunks in `order` have been freed, one at a time, and the water has
@@ -147,6 +189,11 @@ pub fn after_freeing(
   claim if names_trunks_once(order, timbers.size) { result.eddy.trunks() == order }
   claim if names_trunks_once(order, timbers.size) {
     every at, level in result.levels { level == (levels.get(at) else :low) }
+  }
+
+  // Each has the load that it bore when its turn came.
+  claim every at, id in result.eddy.trunks() {
+    result.last_loads[at] == load_on(timbers, result.eddy.trunks()[..at], result.levels[at], id)
   }
 
   var jam = Jam(timbers)
@@ -179,13 +226,14 @@ pub fn Jam.slide_from(self, trunk: Int, from: Note) -> Slide? {
   if to == from { none } else { Slide { trunk, from, to } }
 }
 
-// The trunks that are still wedged in `after`, and have a new note there.
+// The trunks that are wedged in both jams, and have a new note in `after`.
 pub fn slides(before: Jam, after: Jam) -> List<Slide> {
   require before.timbers.size == after.timbers.size
 
   // A note rises only if its load has grown, and falls only if its load has shrunk.
   claim every slide in result {
-    after.is_wedged(slide.trunk)
+    before.is_wedged(slide.trunk)
+      and after.is_wedged(slide.trunk)
       and slide.from == before.note(slide.trunk)
       and slide.to == after.note(slide.trunk)
       and if slide.to.semitone > slide.from.semitone {
@@ -196,7 +244,7 @@ pub fn slides(before: Jam, after: Jam) -> List<Slide> {
   }
 
   claim every id: Int {
-    if after.is_wedged(id) and after.note(id) != before.note(id) {
+    if before.is_wedged(id) and after.is_wedged(id) and after.note(id) != before.note(id) {
       any slide in result { slide.trunk == id }
     }
   }
@@ -204,13 +252,15 @@ pub fn slides(before: Jam, after: Jam) -> List<Slide> {
   var found = List<Slide>()
   for trunk in 0..after.timbers.size {
     invariant every id in 0..trunk {
-      if after.is_wedged(id) and after.note(id) != before.note(id) {
+      if before.is_wedged(id) and after.is_wedged(id) and after.note(id) != before.note(id) {
         any slide in found { slide.trunk == id }
       }
     }
 
     slide = Slide { trunk, from: before.note(trunk), to: after.note(trunk) }
-    if after.is_wedged(trunk) and slide.from != slide.to { found.push(slide) }
+    if before.is_wedged(trunk) and after.is_wedged(trunk) and slide.from != slide.to {
+      found.push(slide)
+    }
   }
 
   found

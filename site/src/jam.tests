@@ -1,3 +1,5 @@
+import ./eddy { Floater }
+
 // Trunk 0 lies across 1 and 2, which both lie across 3. Trunk 4 touches nothing.
 const diamond: List<Timber> = [
   Timber { weight: 100, crosses: [1, 2] },
@@ -52,4 +54,64 @@ test "a slide that has waited goes to its trunk's note, unless it's there alread
   jam = after_freeing(diamond, [1])
   expect jam.slide_from(2, :e5) == Slide { trunk: 2, from: :e5, to: :a3 }
   expect jam.slide_from(2, :a3) is none and jam.slide_from(1, :e5) is none
+}
+
+// Trunk 2 sang A3 only because 1 had gone, and 3 only because both had.
+test "the later notes close up when a trunk is put back, and keep their pitches and shades" {
+  var jam = after_freeing(diamond, [4, 1, 2, 3], levels: [:flood], water: :high)
+  expect jam.put_back(1)
+  expect jam.wedged() == [0, 1] and jam.water == :high and jam.levels == [:flood, :low, :low]
+  expect jam.eddy.floaters.map(floater => floater.note) == [:c4, :a3, :a3]
+  expect jam.eddy.floaters.map(floater => floater.start) == [0, 1, 4]
+  expect [4, 2, 3].map(id => jam.last_load(id)) == [570, 400, 400]
+}
+
+test "a trunk that's wedged, or never was, can't be put back" {
+  var jam = after_freeing(diamond, [3])
+  expect not jam.put_back(each(-1, 0, 5)) and jam == after_freeing(diamond, [3])
+}
+
+test "putting a trunk straight back restores the jam, and slides only the others" {
+  before = after_freeing(diamond, [4], water: each(Level.all))
+  id = each(0..4)
+  var freed = copy before
+  expect freed.free(id)
+  var restored = copy freed
+  expect restored.put_back(id) and restored == before
+  expect slides(freed, restored)
+    == slides(before, freed).map(slide => Slide { ..slide, from: slide.to, to: slide.from })
+}
+
+type Move = set_water(Level) | free(u8) | put_back(u8)
+
+test "after any moves, the tune is the last notes of the trunks still free, and the jam clears" (
+  moves: List<Move>,
+) {
+  var jam = Jam(diamond), tune = List<(Int, Int)>()
+  for move in moves {
+    match move {
+      :set_water(level) => jam.set_water(level)
+      :free(pick) => {
+        id = Int(pick % 5)
+        if not tune.any(((freed, _)) => freed == id) { tune.push((id, jam.load(id))) }
+        _ = jam.free(id)
+      }
+      :put_back(pick) => {
+        tune.retain(((freed, _)) => freed != Int(pick % 5))
+        _ = jam.put_back(pick % 5)
+      }
+    }
+  }
+
+  expect jam.eddy.trunks().map(id => (id, jam.last_load(id))) == tune
+  for at, (trunk, load) in tune {
+    start = tune[..at].sum(((id, _)) => Int(diamond[id].beats))
+    expect jam.eddy.floaters[at]
+      == Floater { trunk, note: note_for(load), start, beats: diamond[trunk].beats }
+  }
+
+  expect jam.bearings()
+    == after_freeing(diamond, jam.eddy.trunks().sorted(), water: jam.water).bearings()
+  for id in jam.wedged() { expect jam.free(id) }
+  expect jam.is_cleared()
 }
