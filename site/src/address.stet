@@ -1,16 +1,24 @@
 // The page's address names a jam, the water's level, and the trunks that have been freed with the
 // level of each, as in "?jam=5&water=1&levels=30&freed=tq". So a reload loses nothing, and a link
-// carries a tune.
+// carries a tune. Once a trunk has been put back, that may also take the last loads of others, as
+// in "?jam=5&loads=y204&freed=y".
 import ./level { Level }
 import ./tangle { Trunk }
 
 const first_seed = 5
 
 // The part of an address that couldn't be read. If there are several, it's the first of these.
-pub type Damage = jam | letters | levels | water
+pub type Damage = jam | letters | levels | water | loads
 
-// `levels` has the one at which each trunk of `order` came loose.
-pub data Tune { order: List<Int>, levels: List<Level>, water: Level, damage: Damage? }
+// `levels` has the one at which each trunk of `order` came loose, and `loads` has the last load
+// of each that the address gives one for.
+pub data Tune {
+  order: List<Int>,
+  levels: List<Level>,
+  loads: Map<Int, Int> = Map(),
+  water: Level,
+  damage: Damage?,
+}
 
 // `jam` is none if the address doesn't give one.
 pub fn read_seed(jam: Str?) -> Int {
@@ -20,13 +28,14 @@ pub fn read_seed(jam: Str?) -> Int {
 }
 
 // `trunks` are those of the jam that `read_seed` chose. `water` and `digits` are none if the
-// address leaves out its "water" or its "levels".
+// address leaves out its "water" or its "levels". `kilograms` is its "loads".
 pub fn read_tune(
   jam: Str?,
   letters: Str,
   trunks: [Trunk],
   water: Str? = none,
   digits: Str? = none,
+  kilograms: Str = "",
 ) -> Tune {
   claim (result.damage == :jam) == (jam is some(text) and not names_a_jam(text))
 
@@ -51,6 +60,9 @@ pub fn read_tune(
       every level in result.levels { level == :low }
     }
   }
+
+  // A link from before any trunk could be put back is read as it always was.
+  claim if kilograms.is_empty() { result.loads.size == 0 and result.damage != :loads }
 
   // There are no false alarms.
   claim if result.damage == :letters { not are_distinct_letters(letters, trunks) }
@@ -81,6 +93,7 @@ pub fn read_tune(
     }
   }
 
+  loads = read_loads(kilograms, order, trunks)
   damage: Damage? = if order.size < letters.size {
     :letters
   } else if digits is some(text)
@@ -88,27 +101,50 @@ pub fn read_tune(
     :levels
   } else if given_water(water) is none {
     :water
+  } else if write_loads(loads, trunks) != kilograms {
+    :loads
   } else {
     none
   }
 
-  Tune { order, levels, water: given_water(water) else :low, damage }
+  Tune { order, levels, loads, water: given_water(water) else :low, damage }
 }
 
-// The parts that are left out mean Low, or that nothing has been freed.
-pub fn write(seed: Int, water: Level, levels: [Level], letters: Str) -> Href {
+// The parts that are left out mean Low, that no load needs keeping, or that nothing has been freed.
+pub fn write(seed: Int, water: Level, levels: [Level], letters: Str, kilograms: Str = "") -> Href {
   var query = "?jam={seed}"
   if water != :low { query.add("&water={Char(water.digit)}") }
   if levels.any(level => level != :low) {
     query.add("&levels={levels.map(level => "{Char(level.digit)}").join("")}")
   }
 
+  if not kilograms.is_empty() { query.add("&loads={kilograms}") }
   if not letters.is_empty() { query.add("&freed={letters}") }
   safe_href(query) else panic("a query of letters and digits is safe")
 }
 
 pub fn write_order(order: [Int], trunks: [Trunk]) -> Text {
   order.map(id => trunks[id].letter).join("")
+}
+
+pub fn write_loads(loads: Map<Int, Int>, trunks: [Trunk]) -> Text {
+  var text = ""
+  for id, load in loads { text.add("{trunks[id].letter}{load}") }
+  text
+}
+
+fn read_loads(text: Str, order: [Int], trunks: [Trunk]) -> Map<Int, Int> {
+  var loads = Map<Int, Int>()
+  for id in order {
+    if number_after(trunks[id].letter, text) is some(load) { loads[id] = load }
+  }
+
+  loads
+}
+
+fn number_after(letter: Str, text: Str) -> Int? {
+  rest = try text.cut_text(letter).1
+  rest.first_bytes(rest.bytes.find_where(byte => not byte.is_digit()) else rest.size).to_int()
 }
 
 fn given_seed(jam: Str?) -> Int? {

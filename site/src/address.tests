@@ -257,7 +257,38 @@ test "any letters and digits are paired by position, and written back without da
     == "?jam=5&water=2{levels}{freed}"
 }
 
-type Move = set_water(Level) | free(u8)
+// Freed first, Y sings A3, and T after it D4.
+const links_with_loads: List<(Text, Text, Text, Text)> = [
+  ("?jam=5&loads=y204&freed=y", "D3", "", "?jam=5&loads=y204&freed=y"),
+  ("?jam=5&loads=y204t1103&freed=yt", "D3 A4", "", "?jam=5&loads=y204t1103&freed=yt"),
+  ("?jam=5&loads=t1103&freed=yt", "A3 A4", "", "?jam=5&loads=t1103&freed=yt"),
+  ("?jam=5&loads=y457&freed=y", "A3", "", "?jam=5&freed=y"),
+  ("?jam=5&loads=&freed=y", "A3", "", "?jam=5&freed=y"),
+  ("?jam=5&loads=y204t1103&freed=y", "D3", may_differ, "?jam=5&loads=y204&freed=y"),
+  ("?jam=5&loads=t1103y204&freed=yt", "D3 A4", may_differ, "?jam=5&loads=y204t1103&freed=yt"),
+  ("?jam=5&loads=y204y999&freed=y", "D3", may_differ, "?jam=5&loads=y204&freed=y"),
+  ("?jam=5&loads=y0204%C3%A9&freed=y", "D3", may_differ, "?jam=5&loads=y204&freed=y"),
+  ("?jam=5&loads=y-204t&freed=yt", "A3 D4", may_differ, "?jam=5&freed=yt"),
+  ("?jam=5&loads=y99999999999999999999&freed=y", "A3", may_differ, "?jam=5&freed=y"),
+  ("?jam=5&loads=y204", "", may_differ, "?jam=5"),
+  ("?jam=x&loads=y204&freed=y", "", fresh_jam, "?jam=5"),
+]
+
+test "a link's loads give their trunks' notes, and are copied without damage"
+    with test_tabs, Speaker = Listener {} {
+  (link, tune, warning, clean) = each(links_with_loads)
+  tab = open_tab("/{link}")
+  expect score(tab) == tune
+  expect notice(tab) == warning
+  expect copied_query(tab) == clean
+}
+
+test "a load far beyond any jam's is only the top note" with test_tabs {
+  tab = open_tab("/?jam=5&loads=y{each(9_007_199_254_740_993, Int.max_value())}&freed=y")
+  expect score(tab) == "E5" and tab.attribute(css(".floater"), "opacity") == "1"
+}
+
+type Move = set_water(Level) | free(u8) | put_back(u8)
 
 fn part_of(query: Str, name: Str) -> Text? {
   part = try query[1..].split('&').list().first_where(part => part.starts_with("{name}="))
@@ -274,17 +305,31 @@ test "however a jam is played, its link opens the same water, loads and tune" (
     match move {
       :set_water(level) => played.set_water(level)
       :free(id) => _ = played.free(id % 18)
+      :put_back(pick) => if not played.levels.is_empty() {
+        expect played.put_back(played.eddy.trunks()[Int(pick) % played.levels.size])
+      }
     }
   }
 
-  query = "{write(seed, played.water, played.levels, write_order(played.eddy.trunks(), trunks))}"
+  letters = write_order(played.eddy.trunks(), trunks)
+  kilograms = write_loads(played.kept_loads(), trunks)
+  if not moves.any(move => move is :put_back(_)) { expect kilograms == "" }
+
+  query = "{write(seed, played.water, played.levels, letters, kilograms: kilograms)}"
   tune = read_tune(
     part_of(query, "jam"),
     part_of(query, "freed") else "",
     trunks,
     water: part_of(query, "water"),
     digits: part_of(query, "levels"),
+    kilograms: part_of(query, "loads") else "",
   )
   expect read_seed(part_of(query, "jam")) == seed and tune.damage is none
-  expect after_freeing(played.timbers, tune.order, levels: tune.levels, water: tune.water) == played
+  expect after_freeing(
+    played.timbers,
+    tune.order,
+    levels: tune.levels,
+    water: tune.water,
+    loads: tune.loads,
+  ) == played
 }

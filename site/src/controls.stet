@@ -98,7 +98,7 @@ pub view SoundButton() {
 
 table warning_for(damage: Damage) -> Str {
   :jam                          => "This link is damaged, so here is a fresh jam."
-  :letters or :levels or :water => "Part of this link is damaged, so the tune may differ."
+  :letters or :levels or :water or :loads => "Part of this link is damaged, so the tune may differ."
 }
 
 // Says that the address is damaged. Freeing a trunk writes a new one, which ends the notice.

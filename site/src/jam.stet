@@ -128,11 +128,16 @@ pub fn Jam.free(edit self, id: Int) -> Bool {
   }
 
   if not @is_wedged(id) { return false }
-  load = @load(id)
-  @eddy.add(id, note_for(load), @timbers[id].beats)
-  @levels.push(@water)
-  @last_loads.push(load)
+  @send_to_eddy(id, @load(id))
   true
+}
+
+fn Jam.send_to_eddy(edit self, id: Int, last_load: Int) {
+  proved require @is_wedged(id)
+
+  @eddy.add(id, note_for(last_load), @timbers[id].beats)
+  @levels.push(@water)
+  @last_loads.push(last_load)
 }
 
 // Moves a trunk from the eddy to the jam. Returns false if it wasn't in the eddy.
@@ -174,13 +179,29 @@ spec fn without<T>(items: [T], at: Int) -> [T] {
   items[..at] + items[at + 1..]
 }
 
+// The last loads that the order and the levels don't give, by trunk. Those trunks came loose while
+// another was away, which has since been put back.
+pub fn Jam.kept_loads(self) -> Map<Int, Int> {
+  order = @eddy.trunks()
+  var kept = Map<Int, Int>()
+  for at, id in order {
+    if @last_loads[at] != weigh(@timbers, order[..at], @levels[at])[id].load {
+      kept[id] = @last_loads[at]
+    }
+  }
+
+  kept
+}
+
 // The jam as it stands once the trunks in `order` have been freed, one at a time, and the water has
 // then gone to `water`. Each comes loose at its place in `levels`, or at Low if those have run out.
+// One that's in `loads` takes that as its last load.
 pub fn after_freeing(
   timbers: [Timber],
   order: [Int],
   levels: [Level] = [],
   water: Level = :low,
+  loads: Map<Int, Int> = Map(),
 ) -> Jam {
   claim result.timbers == timbers and result.water == water
 
@@ -191,15 +212,16 @@ pub fn after_freeing(
     every at, level in result.levels { level == (levels.get(at) else :low) }
   }
 
-  // Each has the load that it bore when its turn came.
+  // Each has the load that it's given, or else the one that it bore when its turn came.
   claim every at, id in result.eddy.trunks() {
-    result.last_loads[at] == load_on(timbers, result.eddy.trunks()[..at], result.levels[at], id)
+    result.last_loads[at]
+      == (loads.get(id) else load_on(timbers, result.eddy.trunks()[..at], result.levels[at], id))
   }
 
   var jam = Jam(timbers)
   for at, id in order {
     jam.set_water(levels.get(at) else :low)
-    _ = jam.free(id)
+    if jam.is_wedged(id) { jam.send_to_eddy(id, loads.get(id) else jam.load(id)) }
   }
 
   jam.set_water(water)

@@ -24,6 +24,7 @@ live freed = address.read_tune(
   @trunks,
   water: router.query("water"),
   digits: router.query("levels"),
+  kilograms: router.query("loads") else "",
 )
 
 pub live damage = @freed.damage
@@ -33,6 +34,7 @@ pub live log_jam = jam.after_freeing(
   @freed.order,
   levels: @freed.levels,
   water: @freed.water,
+  loads: @freed.loads,
 )
 
 pub live is_whole = @log_jam.eddy.floaters.is_empty()
@@ -108,7 +110,9 @@ fn change_to(after: Jam) {
 }
 
 pub fn query_for(state: Jam) -> Href {
-  address.write(@seed, state.water, state.levels, address.write_order(state.eddy.trunks(), @trunks))
+  letters = address.write_order(state.eddy.trunks(), @trunks)
+  kilograms = address.write_loads(state.kept_loads(), @trunks)
+  address.write(@seed, state.water, state.levels, letters, kilograms: kilograms)
 }
 
 action play_in_turn(take slides: List<Slide>) {
