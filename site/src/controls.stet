@@ -80,6 +80,11 @@ view Help(on.close) {
       "stone. A longer trunk takes more beats."
     </p>
     <p>
+      <b>"Put one back. "</b>
+      "Press a note in the line of music below the eddy, and its trunk is wedged again where it "
+      "first lay. The rest of the tune closes up. Your browser's Back button undoes it."
+    </p>
+    <p>
       <b>"Raise the water. "</b>
       "Pick a level on the gauge, or press the Up and Down arrows. Higher water pushes harder on "
       "every wedged trunk, and lifts the harp. A freed trunk keeps the note that it left with."
@@ -101,7 +106,7 @@ table warning_for(damage: Damage) -> Str {
   :letters or :levels or :water or :loads => "Part of this link is damaged, so the tune may differ."
 }
 
-// Says that the address is damaged. Freeing a trunk writes a new one, which ends the notice.
+// Says that the address is damaged. Any change to the jam writes a new one, which ends the notice.
 pub view Notice() {
   var dismissed_visit: Int? = none
   var is_settled = false

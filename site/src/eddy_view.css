@@ -1,4 +1,6 @@
 .score {
+  --wash: color-mix(in srgb, var(--ink) 12%, var(--paper));
+
   display: flex;
   align-items: end;
   justify-content: center;
@@ -15,8 +17,33 @@
 .score li { margin: 0; transition: color 0.6s }
 .score .knocking { color: var(--vermilion); transition: none }
 
+.score button {
+  display: block;
+  width: 100%;
+  min-width: 0;
+  min-height: 0;
+  padding: 0;
+  border: 0;
+  border-radius: var(--radius);
+  color: inherit;
+  font: inherit;
+  text-align: inherit;
+  cursor: pointer;
+  pointer-events: auto;
+  transition: none;
+  touch-action: manipulation;
+  user-select: none;
+  -webkit-user-select: none;
+}
+
+.score button:focus-visible { background: var(--wash); outline-offset: 1px }
+
+@media (hover: hover) {
+  .score button:hover { background: var(--wash); box-shadow: 0 0 0 0.2em var(--wash) }
+}
+
 /* This line is as long as the note. */
-.score li::after {
+.score button::after {
   content: "";
   display: block;
   height: 2px;

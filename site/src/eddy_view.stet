@@ -3,12 +3,16 @@ import ./chimes
 import ./current { Current }
 import ./eddy { Floater }
 import ./geometry { Line, Point }
+import ./hands
 import ./ink { Ink, Rock }
 import ./landscape
 import ./river
-import ./scale { darkness }
+import ./scale { Note, darkness }
 import ./tune
 import ./whirl
+
+// A browser gives a note the touches that only just miss it. This is in pixels.
+const fingertip = 16.0
 
 pub view EddyView() {
   Point { x, y } = river.layout.eddy_middle
@@ -61,6 +65,8 @@ fn moving(from: Line, to: Line) -> Text {
 
 // The tune, written out. A longer note takes more room, and a higher one sits higher.
 pub view Score() {
+  live top = river.log_jam.eddy.floaters.map(floater => height_of(floater.note)).max() else 0.0
+
   <ol class="score" aria-label="The eddy's tune">
     for floater in river.log_jam.eddy.floaters {
       <li
@@ -68,10 +74,45 @@ pub view Score() {
           chimes.sounding.last_where(chime => chime.sound.voice == :knock)?.trunk == floater.trunk
         }
         style.flex-basis="{0.55 + 0.8 * F64(floater.beats)}em"
-        style.padding-bottom="{0.09 * F64(Int(floater.note))}em"
       >
-        {floater.note.label}
+        <NoteButton floater={floater} headroom={@top - height_of(floater.note)}/>
       </li>
     }
   </ol>
+}
+
+// How far a note sits above the lowest, in ems.
+fn height_of(note: Note) -> F64 { 0.09 * F64(Int(note)) }
+
+// It reaches up by `headroom` to the top of the score, which makes it easier to press, and keeps
+// its tooltip off the higher notes.
+view NoteButton(floater: Floater, headroom: F64) {
+  var is_tapped = false
+  live purpose = "Put back trunk {river.name_of(floater.trunk)}"
+
+  // A finger makes no click after a long press, or while another is holding a trunk. When it does
+  // make one, that has to be stopped, or it would land on the note that takes this one's place.
+  <button
+    class="plain"
+    aria-label="{@purpose}, {floater.note.label}"
+    data-tip={@purpose}
+    style.margin-top="{-headroom}em"
+    style.padding-top="{headroom}em"
+    style.padding-bottom="{height_of(floater.note)}em"
+    on.click={hands.put_back(floater.trunk)}
+    on.pointerup={@is_tapped = event.touch and is_near(event)}
+    on.touchend={
+      if not @is_tapped { return }
+      event.prevent_default()
+      hands.put_back(floater.trunk)
+    }
+  >
+    {floater.note.label}
+  </button>
+}
+
+// A finger's events go to the note that it came down on, wherever it has slid since.
+fn is_near(event: PointerEvent) -> Bool {
+  -fingertip <= event.x <= event.width + fingertip
+    and -fingertip <= event.y <= event.height + fingertip
 }

@@ -94,6 +94,15 @@ fn play_key(event: KeyEvent) {
 
 pub fn key_up(event: KeyEvent) { holding.let_go(:key(event.code)) }
 
+pub fn put_back(trunk: Int) {
+  // The hand that freed it may still be down, and would free it again.
+  holding.let_go_of(trunk)
+  river.put_back(trunk)
+
+  // Its note has gone. If the next one took the focus, a held Enter would press that too.
+  Window.focus("river")
+}
+
 // A key that types no Latin letter goes by where it is.
 fn letter_of(event: KeyEvent) -> Text {
   typed = event.key.lower_ascii()

@@ -22,6 +22,8 @@ pub fn take_hold(hand: Hand, trunk: Int) {
 
 pub fn let_go(hand: Hand) { @holds.retain(hold => hold.hand != hand) }
 
+pub fn let_go_of(trunk: Int) { @holds.retain(hold => hold.trunk != trunk) }
+
 pub fn let_go_of_all() { @holds.clear() }
 
 pub fn trunk_in(hand: Hand) -> Int? { @holds.first_where(hold => hold.hand == hand)?.trunk }

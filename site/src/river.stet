@@ -101,10 +101,29 @@ pub fn set_water(water: Level) {
   change_to(after)
 }
 
-// The trunks that are retuned slide to their new notes, one after another downstream.
+// This is a step of its own for Back, but not a new visit, so the eddy and any hold go on.
+pub fn put_back(trunk: Int) {
+  var after = copy @log_jam
+  if not after.put_back(trunk) { return }
+  slides = jam.slides(@log_jam, after)
+  chimes.wake()
+  router.push(query_for(after))
+  @jams_since_a_tune = 1
+
+  // It may have come loose before its turn to slide, and has no old note to slide from now.
+  _ = @waiting_slides.swap_remove(trunk)
+  ring(trunk)
+  retune(slides)
+}
+
 fn change_to(after: Jam) {
   slides = jam.slides(@log_jam, after)
   router.replace(query_for(after))
+  retune(slides)
+}
+
+// The trunks that are retuned slide to their new notes, one after another downstream.
+fn retune(take slides: List<Slide>) {
   Speaker.drop_late_slides()
   play_in_turn(slides)
 }

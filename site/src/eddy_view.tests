@@ -1,0 +1,234 @@
+import test_tabs { BrowserTab, becomes_true, css, open_blank_tab, open_tab, role, wait }
+import ./helpers {
+  Listener, copied_query, free, heard, letter_place, may_differ, notice, score, trunk_named, water,
+}
+import ./speaker { Speaker }
+
+with test_tabs, Speaker = Listener {}
+
+const all_letters = "cvxzbhfsagdtyeqwur"
+
+fn note(name: Str) -> Text { role(:button, "Put back trunk {name}") }
+
+fn expect_ringing(tab: BrowserTab, letters: Str) {
+  expect tab.count(css(".ringing")) == letters.size
+  for letter in letters.chars {
+    expect tab.count(css(".trunk[data-letter={letter}] .ringing")) == 1
+  }
+}
+
+test "a pressed note's trunk is wedged and rings, its neighbors slide, and Back undoes it" {
+  tab = open_tab("/?jam=5&freed=tq")
+  match each("click", "enter", "space") {
+    "click" => tab.click(note("Q, E3"))
+    key => tab.press_in(note("Q, E3"), key)
+  }
+
+  wait(1s)
+  expect tab.name_of(trunk_named("q")) == "Trunk Q bears 271 kg and sings E3"
+  expect tab.texts(css(".reading")) == ["Trunk Q bears 271 kg and sings E3"]
+  expect heard(:ring) == ["E3", "E3>D3", "E3>C4", "E4>G4", "A4>C5"]
+  expect_ringing(tab, "qaszx")
+  expect score(tab) == "A4" and tab.address() == "/?jam=5&freed=t"
+  tab.back()
+  expect score(tab) == "A4 E3" and tab.count(trunk_named("q")) == 0
+}
+
+test "a trunk goes back at the water's level now, and the last one leaves a whole jam" {
+  tab = open_tab("/?jam=5&water=1&levels=3&freed=t")
+  tab.click(note("T, C5"))
+  wait(1s)
+  expect tab.name_of(trunk_named("t")) == "Trunk T bears 1,221 kg and sings A4"
+  expect heard(:ring) == ["A4", "C4>A3", "A3>C5", "A4>E5"]
+  expect_ringing(tab, "tefv")
+  expect tab.count(css(".trunk")) == 18 and tab.is_visible(css(".hint"))
+  wait(9s)
+  expect heard(:knock).is_empty() and tab.address() == "/?jam=5&water=1"
+}
+
+// The knocks of one circuit, with a word for each beat, from the next that sounds `first`.
+fn circuit_from(first: Str) -> Text {
+  already = heard(:knock).size
+  expect becomes_true(9s, () => heard(:knock)[already..].has(first))
+  wait(125ms)
+  var words: List<Text> = [first]
+  for _ in 1..32 {
+    so_far = heard(:knock).size
+    wait(250ms)
+    words.push(heard(:knock).get(so_far) else "-")
+  }
+
+  words.join(" ")
+}
+
+test "the later notes close up, and a trunk that's freed again joins the end" {
+  set_time_limit(120s)
+  tab = open_tab("/?jam=5&freed=tqh")
+  tab.set_frame_rate(20)
+  tab.click(note("Q, E3"))
+  expect score(tab) == "A4 C3" and tab.address() == "/?jam=5&freed=th"
+  expect circuit_from("A4") == "A4 - C3" + " -".repeat(29)
+  free(tab, "q")
+  expect score(tab) == "A4 C3 E3" and tab.address() == "/?jam=5&freed=thq"
+  wait(2s)
+  expect circuit_from("A4") == "A4 - C3 E3" + " -".repeat(28)
+}
+
+test "a trunk that's put back as it drifts never knocks, even if its key is still down" {
+  set_time_limit(120s)
+  tab = open_tab("/?jam=5")
+  tab.set_frame_rate(20)
+  tab.key_down("t")
+  expect becomes_true(4s, () => score(tab) == "A4")
+  if each(false, true) { tab.key_up("t") }
+  wait(each(0s, 900ms))
+  tab.click(note("T, A4"))
+  wait(12s)
+  expect heard(:knock).is_empty() and tab.address() == "/?jam=5"
+  expect tab.name_of(trunk_named("t")) == "Trunk T bears 1,103 kg and sings A4"
+  expect tab.name_of(trunk_named("c")) == "Trunk C bears 3,838 kg and sings E5"
+}
+
+test "a held Enter puts back one trunk, which a letter then rings" {
+  set_time_limit(120s)
+  tab = open_tab("/?jam=5&freed={all_letters}")
+  tab.set_frame_rate(10)
+  tab.focus("Turn the sound on")
+  for _ in 0..18 { tab.press("tab") }
+  expect tab.is_focused(note("R, A2")) and tab.is_visible("Open water")
+  tab.key_down("enter")
+  for _ in 0..20 {
+    wait(100ms)
+    tab.key_repeat("enter")
+  }
+
+  tab.key_up("enter")
+  expect not tab.is_visible("Open water") and tab.count(css(".score li")) == 17
+  expect tab.name_of(css(".trunk")) == "Trunk R bears 135 kg and sings A2"
+  expect heard(:ring) == ["A2"]
+  tab.press("r")
+  expect heard(:ring) == ["A2", "A2"]
+}
+
+test "a press ends the notice, and a hold on another trunk carries on" {
+  tab = open_tab("/?jam=5&freed=tqp")
+  tab.key_down("y")
+  wait(each(100ms, 450ms))
+  expect notice(tab) == may_differ
+  tab.click(note("Q, E3"))
+  expect notice(tab) == ""
+  wait(3s)
+  expect tab.address() == "/?jam=5&freed=ty"
+}
+
+test "one finger can press a note while another holds a trunk" {
+  set_time_limit(120s)
+  tab = open_tab("/?jam=5&freed=tqp")
+  tab.set_frame_rate(10)
+  Point { x, y } = letter_place("y")
+  tab.finger_down(water(), x, y)
+  wait(400ms)
+  tab.finger_down(note("Q, E3"), 8.0, 8.0, finger: 2)
+  tab.finger_up(finger: 2)
+  wait(3s)
+  expect tab.address() == "/?jam=5&freed=ty"
+}
+
+test "a finger puts back just the trunk whose name it's on, at any size" {
+  set_time_limit(120s)
+  (width, height) = each((360, 640), (740, 360), (1280, 800))
+  tab = open_blank_tab()
+  tab.add_touch_screen()
+  tab.visit("/?jam=5&water=3&freed={all_letters}")
+  tab.resize(width, height)
+  tab.set_frame_rate(4)
+  tab.tap(note("R, A2"))
+  expect tab.name_of(css(".trunk")) == "Trunk R bears 2,135 kg and sings D5"
+  expect heard(:ring) == ["D5"]
+
+  // Another note takes this one's place under the finger.
+  tab.tap(note("C, E5"))
+  wait(1s)
+  expect tab.address().ends_with("&freed=vxzbhfsagdtyeqwu")
+}
+
+test "a finger that rests on a note puts back one trunk, and one that slides off puts back none" {
+  set_time_limit(120s)
+  (slide, left) = each((0.0, "A4 C3"), (-120.0, "A4 E3 C3"))
+  tab = open_tab("/?jam=5&freed=tqh")
+  tab.set_frame_rate(4)
+  if each(false, true) { tab.finger_down(water(), 0.0, 300.0, finger: 2) }
+  tab.finger_down(note("Q, E3"), 8.0, 8.0)
+  wait(2s)
+  tab.finger_move(note("Q, E3"), 8.0, 8.0 + slide)
+  tab.finger_up()
+  expect score(tab) == left
+}
+
+// Freed first, Y would sing A3.
+test "the later trunks keep their notes and shades, and so do a reload and a copied link" {
+  tab = open_tab("/?jam=5&freed=uy")
+  tab.click(note("U, E3"))
+  expect copied_query(tab) == "?jam=5&loads=y204&freed=y"
+  for _ in 0..2 {
+    expect score(tab) == "D3" and notice(tab) == ""
+    expect tab.attribute(css(".floater"), "opacity") == "0.38"
+    tab.reload()
+  }
+
+  tab.press("up")
+  expect score(tab) == "D3" and tab.address() == "/?jam=5&water=1&loads=y204&freed=y"
+  tab.click(note("Y, D3"))
+  expect tab.address() == "/?jam=5&water=1"
+}
+
+test "each press is one step for Back, and takes its trunk's level with it" {
+  tab = open_tab("/?jam=5&water=1&levels=30&freed=tq")
+  for name in ["T, C5", "Q, E3"] { tab.press_in(note(name), "enter") }
+  tab.back()
+  expect score(tab) == "E3" and tab.address() == "/?jam=5&water=1&freed=q"
+  tab.back()
+  expect score(tab) == "C5 E3"
+}
+
+test "a tune that a press has emptied is at most ten steps Back" {
+  set_time_limit(120s)
+  tab = open_tab("/?freed=t")
+  tab.click(note("T, A4"))
+  for _ in 0..12 { tab.click(role(:button, "New jam")) }
+  for _ in 0..10 { tab.back() }
+  expect tab.address() == "/?freed=t"
+}
+
+// Z would be the last of the seven to slide, from G4 to A4.
+test "a trunk that came loose before its turn to slide rings just once when it's put back" {
+  tab = open_tab("/")
+  tab.key_down("z")
+  expect becomes_true(3s, () => tab.count(css(".logger.levering")) == 1)
+  wait(700ms)
+  tab.press("up")
+  expect becomes_true(400ms, () => score(tab) == "A4")
+  tab.click(note("Z, A4"))
+  wait(2s)
+  expect heard(:ring).filter(sound => sound.ends_with("A4")) == ["A4"]
+}
+
+test "a note shows what it does on hover and on focus, and the help explains it" {
+  set_time_limit(120s)
+  tab = open_tab("/?jam=5&freed=tq")
+  if each(false, true) {
+    tab.hover(note("Q, E3"))
+  } else {
+    tab.focus(note("T, A4"))
+    tab.press("tab")
+  }
+
+  wait(1s)
+  expect tab.texts(role(:tooltip)) == ["Put back trunk Q"]
+  expect not tab.bounding_box(role(:tooltip)).overlaps(tab.bounding_box(css(".score")))
+  tab.click(note("Q, E3"))
+  wait(1s)
+  expect not tab.is_visible(role(:tooltip))
+  tab.click(role(:button, "How to play"))
+  expect tab.is_visible(css(".help b", text: "Put one back."))
+}
