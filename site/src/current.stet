@@ -35,6 +35,44 @@ pub fn Current.launch(edit self, trunk: Int) {
   @arrivals[trunk] = @beat + beats_adrift
 }
 
+// Call this just before the trunk at `position` leaves the eddy. Closing up could carry the next to
+// knock past the stone unheard, so the clock then turns back to meet it.
+pub fn Current.close_up(edit self, eddy: Eddy, position: Int) {
+  require 0 <= position < eddy.floaters.size
+
+  claim 0 <= old @next_beat - @next_beat <= eddy.floaters[position].beats
+
+  gone = eddy.floaters[position]
+  place = @next_beat.floor_mod(eddy.circuit())
+  if place <= gone.start { return }
+  next = eddy.floaters.first_where(floater => floater.start >= place) else return
+  overshoot = place - (next.start - gone.beats)
+  if overshoot <= 0 { return }
+
+  @next_beat -= overshoot
+  @beat -= F64(overshoot)
+  for _, edit arrival in @arrivals { arrival -= F64(overshoot) }
+}
+
+// The trunk that was next to knock still is. If that's the one that left, it's the one behind it.
+pub proof fn closing_up_costs_no_trunk_its_turn(current: Current, eddy: Eddy, position: Int) {
+  require 0 <= position < eddy.floaters.size and eddy.floaters.size > 1
+  require eddy.circuit() == 32
+
+  spec turn = eddy.turn_at(current.next_beat)
+  claim turn_after_closing_up(current, eddy, position)
+    == (if turn > position { turn - 1 } else { turn }) % (eddy.floaters.size - 1)
+}
+
+spec fn turn_after_closing_up(current: Current, eddy: Eddy, position: Int) -> Int {
+  require 0 <= position < eddy.floaters.size
+
+  var clock = copy current, closed = copy eddy
+  clock.close_up(eddy, position)
+  closed.remove(position)
+  closed.turn_at(clock.next_beat)
+}
+
 pub fn Current.beats_to_go(self, trunk: Int) -> F64 {
   max((@arrivals.get(trunk) else @beat) - @beat, 0.0)
 }

@@ -48,3 +48,27 @@ test "a trunk is never heard before one that was freed earlier, however quickly 
   knocks += current.advance(20.0, eddy)
   expect knocks[0].floater.trunk == 7 and knocks.any(knock => knock.floater.trunk == 2)
 }
+
+test "whenever a trunk leaves, the others go on taking turns" {
+  var eddy = Eddy(), current = Current()
+  for trunk, beats in [2, 3, 1, 1, 2] { eddy.add(trunk, :c4, beats) }
+  gone = each(0..5)
+  var knocks = current.advance(F64(each(0..90)) / 10.0, eddy)
+  current.close_up(eddy, gone)
+  eddy.remove(gone)
+
+  later = current.advance(20.0, eddy)
+  expect later.all(knock => knock.floater.trunk != gone)
+  heard = (knocks + later).map(knock => knock.floater.trunk).filter(trunk => trunk != gone)
+  expect heard[..8] == eddy.trunks() + eddy.trunks()
+}
+
+test "the clock turns back only to save a turn, and a drifting trunk has as far to go" {
+  // The trunks knock on beats 0, 2 and 4, and the first leaves on `beat`.
+  (beat, turned_back) = each((-0.5, 0.0), (0.5, 1.0), (1.5, 2.0), (2.5, 1.0), (4.5, 0.0))
+  var current = Current()
+  _ = current.advance((beat + 1.0) * seconds_in_a_beat, three_trunks())
+  current.launch(5)
+  current.close_up(three_trunks(), 0)
+  expect current.beat == beat - turned_back and current.beats_to_go(5) == beats_adrift
+}

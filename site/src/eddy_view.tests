@@ -74,6 +74,18 @@ test "the later notes close up, and a trunk that's freed again joins the end" {
   expect circuit_from("A4") == "A4 - C3 E3" + " -".repeat(28)
 }
 
+// T takes two beats, so Q and H would both be carried past the stone.
+test "a note that's pressed as it sounds costs the next ones no knock" {
+  tab = open_tab("/?jam=5&freed=tqh")
+  tab.set_frame_rate(20)
+  tab.click("Turn the sound on")
+  expect becomes_true(1s, () => heard(:knock) == ["A4"])
+  wait(each(0ms, 350ms))
+  tab.click(note("T, A4"))
+  wait(1s)
+  expect heard(:knock) == ["A4", "E3", "C3"]
+}
+
 test "a trunk that's put back as it drifts never knocks, even if its key is still down" {
   set_time_limit(120s)
   tab = open_tab("/?jam=5")

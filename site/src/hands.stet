@@ -5,6 +5,7 @@ import ./holding { Hand }
 import ./level { Level }
 import ./reach { Pointer }
 import ./river
+import ./tune
 
 var pointers = Map<Int, Pointer>()
 
@@ -97,6 +98,7 @@ pub fn key_up(event: KeyEvent) { holding.let_go(:key(event.code)) }
 pub fn put_back(trunk: Int) {
   // The hand that freed it may still be down, and would free it again.
   holding.let_go_of(trunk)
+  tune.close_up(trunk)
   river.put_back(trunk)
 
   // Its note has gone. If the next one took the focus, a held Enter would press that too.

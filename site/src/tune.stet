@@ -14,6 +14,12 @@ pub fn launch(trunk: Int) {
   @flow.launch(trunk)
 }
 
+// Call this just before the trunk is put back.
+pub fn close_up(trunk: Int) {
+  position = river.log_jam.eddy.trunks().find(trunk) else return
+  @flow.close_up(river.log_jam.eddy, position)
+}
+
 task start_afresh {
   restart on river.visit
 
