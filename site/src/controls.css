@@ -46,16 +46,30 @@
   text-shadow: 0 0 4px var(--paper), 0 0 8px var(--paper), 0 0 12px var(--paper);
 }
 
+/* A transform or a fade here would lift its clearing above the river. */
 .ending {
   position: absolute;
-  top: 31%;
-  left: 50%;
+  inset: 0 0 38%;
   display: grid;
   justify-items: center;
+  width: fit-content;
+  height: fit-content;
+  margin: auto;
   gap: clamp(0.25rem, 1.2vmin, 0.6rem);
   text-align: center;
-  translate: -50% -50%;
-  animation: appear 3s;
+}
+
+.ending > * { animation: appear 3s }
+
+/* This clearing hides the streaks near the words, and lies under the last trunk and the logger. */
+.ending.in-spate::before {
+  content: "";
+  position: absolute;
+  inset: -3px;
+  z-index: -1;
+  grid-row: 1 / 3;
+  background: var(--paper);
+  box-shadow: 0 0 8px 8px var(--paper);
 }
 
 .ending h2 { margin: 0; font-size: clamp(1.5rem, 6.5vmin, 3.5rem); font-weight: 400 }

@@ -156,7 +156,7 @@ pub view Reading() {
 }
 
 pub view Ending() {
-  <section class="ending">
+  <section class="ending" class.in-spate={river.log_jam.water != :low}>
     <h2>"Open water"</h2>
     <p>"Only the tune remains."</p>
     <button on.click={copy_link()}>"Copy a link to it"</button>

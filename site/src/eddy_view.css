@@ -36,7 +36,7 @@
   -webkit-user-select: none;
 }
 
-.score button:focus-visible { background: var(--wash); outline-offset: 1px }
+.score button:focus-visible { background: var(--wash); outline-offset: 0 }
 
 @media (hover: hover) {
   .score button:hover { background: var(--wash); box-shadow: 0 0 0 0.2em var(--wash) }

@@ -2,6 +2,9 @@
    still be run for every frame, which is far too slow without a GPU. */
 .scenery { will-change: transform }
 
+/* The ending's clearing goes between this and the river. */
+.scenery { z-index: -2 }
+
 .mist {
   position: absolute;
   inset: 0 -20%;
