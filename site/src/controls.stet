@@ -102,7 +102,7 @@ pub view SoundButton() {
 }
 
 table warning_for(damage: Damage) -> Str {
-  :jam                          => "This link is damaged, so here is a fresh jam."
+  :jam                                    => "This link is damaged, so here is a fresh jam."
   :letters or :levels or :water or :loads => "Part of this link is damaged, so the tune may differ."
 }
 

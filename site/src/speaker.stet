@@ -55,11 +55,15 @@ action start() {
 
 // While the browser has the sound paused, notes would pile up, and all burst out together. So only
 // the last few wait, and not for long, which is enough for the press that wakes it to be heard.
+// The slides that a press sets off are dropped before its own note is.
 action keep_until_woken(sound: Sound) {
   restart if running
 
   @notes_waiting.push(sound)
-  if @notes_waiting.size > 3 { _ = @notes_waiting.remove(0) }
+  if @notes_waiting.size > 3 {
+    _ = @notes_waiting.remove(@notes_waiting.find_where(waiting => waiting.from is not none) else 0)
+  }
+
   await sleep(1s)
   @notes_waiting.clear()
 }

@@ -19,6 +19,26 @@ UP_AND_DOWN_AT_ONCE = """for (const key of ["ArrowUp", "ArrowDown"]) {
   river.dispatchEvent(new KeyboardEvent("keydown", { key, code: key, bubbles: true }))
 }"""
 
+# The sound starts only when `let_it_start` is called, which gives each note's first playback rate.
+SLOW_TO_START = """{
+  const { resume } = AudioContext.prototype, { start } = AudioBufferSourceNode.prototype
+  const allowed = Promise.withResolvers(), rates = []
+  AudioContext.prototype.resume = async function () {
+    await allowed.promise
+    await resume.call(this)
+  }
+  AudioBufferSourceNode.prototype.start = function (time) {
+    rates.push(this.playbackRate.value)
+    start.call(this, time)
+  }
+  window.let_it_start = () => (allowed.resolve(), scheduler.postTask(() => rates))
+}"""
+
+FIVE_CHIMES = """new Promise(resolve => {
+  setInterval(() => document.querySelectorAll(".chime text").length == 5 && resolve())
+  setTimeout(resolve, 20000)
+})"""
+
 
 class Listening(unittest.TestCase):
     @classmethod
@@ -102,6 +122,22 @@ class Listening(unittest.TestCase):
         self.assert_sings(only_back.between(0, 0.1), "D5")
         differences = (abs(a - b) for a, b in zip(there_and_back.left, only_back.left))
         self.assertLess(max(differences), SILENT)
+
+    def test_a_press_on_a_note_turns_the_sound_on_and_rings_its_trunk(self):
+        tab = Tab(self.browser, f"/?water=3&freed={ALL_BUT_R}r")
+        tab.click("Put back trunk R, A2")
+        tab.wait(0.2)
+        self.assert_sings(tab.finish(), "D5")
+
+    def test_a_trunk_that_is_put_back_rings_even_if_the_sound_is_slow_to_start(self):
+        tab = Tab(self.browser, "/?freed=tq")
+        tab.evaluate(SLOW_TO_START)
+        tab.click("Put back trunk Q, E3")
+        tab.evaluate(FIVE_CHIMES)
+
+        # Its four neighbors have slid by now, and only a slide starts off its own pitch.
+        self.assertEqual(tab.evaluate("let_it_start()").count(1), 1)
+        tab.call("Page.close")
 
     def test_mute_silences_everything_and_unmute_brings_it_back(self):
         tab = self.open_with_sound("/?freed=cvxzbhfsagdteyquw")
