@@ -42,6 +42,14 @@ pub fn Current.close_up(edit self, eddy: Eddy, position: Int) {
 
   claim 0 <= old @next_beat - @next_beat <= eddy.floaters[position].beats
 
+  // Once they've closed up, just the same trunks are still to knock in this circuit.
+  spec old_place = (old @next_beat).floor_mod(eddy.circuit())
+  claim every at, floater in eddy.floaters {
+    new_start = floater.start - if at > position { eddy.floaters[position].beats } else { 0 }
+    at == position
+      or (new_start >= @next_beat.floor_mod(eddy.circuit())) == (floater.start >= old_place)
+  }
+
   gone = eddy.floaters[position]
   place = @next_beat.floor_mod(eddy.circuit())
   if place <= gone.start { return }
@@ -50,6 +58,7 @@ pub fn Current.close_up(edit self, eddy: Eddy, position: Int) {
   if overshoot <= 0 { return }
 
   @next_beat -= overshoot
+  prove @next_beat.floor_mod(eddy.circuit()) == next.start - gone.beats
   @beat -= F64(overshoot)
   for _, edit arrival in @arrivals { arrival -= F64(overshoot) }
 }
@@ -60,17 +69,25 @@ pub proof fn closing_up_costs_no_trunk_its_turn(current: Current, eddy: Eddy, po
   require eddy.circuit() == 32
 
   spec turn = eddy.turn_at(current.next_beat)
-  claim turn_after_closing_up(current, eddy, position)
-    == (if turn > position { turn - 1 } else { turn }) % (eddy.floaters.size - 1)
+  spec next = if turn > position { turn - 1 } else { turn }
+  spec clock = closed_up(current, eddy, position).0
+  spec closed = closed_up(current, eddy, position).1
+  claim closed.turn_at(clock.next_beat) == if next == closed.floaters.size { 0 } else { next }
+
+  prove closed.circuit() == 32
+  prove every at, floater in closed.floaters {
+    was = eddy.floaters[if at < position { at } else { at + 1 }]
+    (floater.start >= clock.next_beat.floor_mod(32))
+      == (was.start >= current.next_beat.floor_mod(32))
+  }
 }
 
-spec fn turn_after_closing_up(current: Current, eddy: Eddy, position: Int) -> Int {
+fn closed_up(take current: Current, take eddy: Eddy, position: Int) -> (Current, Eddy) {
   require 0 <= position < eddy.floaters.size
 
-  var clock = copy current, closed = copy eddy
-  clock.close_up(eddy, position)
-  closed.remove(position)
-  closed.turn_at(clock.next_beat)
+  current.close_up(eddy, position)
+  eddy.remove(position)
+  (current, eddy)
 }
 
 pub fn Current.beats_to_go(self, trunk: Int) -> F64 {

@@ -2,7 +2,9 @@
 // it back does.
 import ./eddy { Eddy }
 import ./level { Level }
-import ./loads { Bearing, Timber, higher_water_never_lightens, load_on, weigh }
+import ./loads {
+  Bearing, Timber, higher_water_never_lightens, load_on, the_same_trunks_give_the_same_load, weigh,
+}
 import ./scale { Note, note_for }
 
 // A wedged trunk's load and note are never stored, so they can't fall out of step with the trunks.
@@ -39,6 +41,11 @@ pub fn Jam.is_wedged(self, id: Int) -> Bool {
   0 <= id < @timbers.size and not @eddy.trunks().has(id)
 }
 
+pub proof fn each_trunk_is_wedged_or_freed(jam: Jam, id: Int) {
+  require 0 <= id < jam.timbers.size
+  claim jam.wedged().has(id) != any floater in jam.eddy.floaters { floater.trunk == id }
+}
+
 pub fn Jam.wedged(self) -> List<Int> {
   claim every id: Int { result.has(id) == @is_wedged(id) }
 
@@ -68,6 +75,23 @@ pub fn Jam.note(self, id: Int) -> Note {
 pub proof fn a_note_changes_only_with_its_load(before: Jam, after: Jam, id: Int) {
   require before.is_wedged(id) and after.is_wedged(id)
   claim if after.load(id) == before.load(id) { after.note(id) == before.note(id) }
+}
+
+pub proof fn a_load_goes_only_by_the_wedged_trunks_and_the_water(one: Jam, other: Jam, id: Int) {
+  require one.is_wedged(id) and one.timbers == other.timbers and one.water == other.water
+  require every trunk: Int { one.is_wedged(trunk) == other.is_wedged(trunk) }
+
+  // This is what `Jam.load` is claimed to go by.
+  claim load_on(one.timbers, one.eddy.trunks(), one.water, id)
+    == load_on(other.timbers, other.eddy.trunks(), other.water, id)
+
+  the_same_trunks_give_the_same_load(
+    one.timbers,
+    one.eddy.trunks(),
+    other.eddy.trunks(),
+    one.water,
+    id,
+  )
 }
 
 pub fn Jam.set_water(edit self, water: Level) {
@@ -135,6 +159,11 @@ pub fn Jam.free(edit self, id: Int) -> Bool {
 fn Jam.send_to_eddy(edit self, id: Int, last_load: Int) {
   proved require @is_wedged(id)
 
+  claim @timbers == old @timbers and @water == old @water
+  claim @eddy.trunks() == old @eddy.trunks() + [id]
+  claim every other: Int { @is_wedged(other) == (other != id and old @is_wedged(other)) }
+  claim @levels == old @levels + [@water] and @last_loads == old @last_loads + [last_load]
+
   @eddy.add(id, note_for(last_load), @timbers[id].beats)
   @levels.push(@water)
   @last_loads.push(last_load)
@@ -168,6 +197,12 @@ pub fn Jam.put_back(edit self, id: Int) -> Bool {
 
   position = @eddy.trunks().find(id) else return false
   @eddy.remove(position)
+  prove @eddy.trunks() == without(old @eddy.trunks(), position)
+  prove not @eddy.trunks().has(id)
+  prove every at, other in old @eddy.trunks() {
+    at == position or @eddy.trunks()[if at < position { at } else { at - 1 }] == other
+  }
+
   _ = @levels.remove(position)
   _ = @last_loads.remove(position)
   true
@@ -179,9 +214,32 @@ spec fn without<T>(items: [T], at: Int) -> [T] {
   items[..at] + items[at + 1..]
 }
 
+pub proof fn putting_a_trunk_straight_back_restores_the_jam(jam: Jam, id: Int) {
+  require jam.is_wedged(id)
+
+  spec back = freed_and_put_back(jam, id)
+  claim back.timbers == jam.timbers and back.water == jam.water
+  claim back.eddy.trunks() == jam.eddy.trunks()
+  claim back.levels == jam.levels and back.last_loads == jam.last_loads
+}
+
+fn freed_and_put_back(jam: Jam, id: Int) -> Jam {
+  var changed = copy jam
+  _ = changed.free(id)
+  _ = changed.put_back(id)
+  changed
+}
+
 // The last loads that the order and the levels don't give, by trunk. Those trunks came loose while
 // another was away, which has since been put back.
 pub fn Jam.kept_loads(self) -> Map<Int, Int> {
+  // With these, `after_freeing` gives every trunk its last load again, and none is listed for
+  // nothing.
+  claim every at, id in @eddy.trunks() {
+    is_given = @last_loads[at] == load_on(@timbers, @eddy.trunks()[..at], @levels[at], id)
+    if is_given { not result.has(id) } else { result.get(id) == @last_loads[at] }
+  }
+
   order = @eddy.trunks()
   var kept = Map<Int, Int>()
   for at, id in order {
@@ -220,12 +278,32 @@ pub fn after_freeing(
 
   var jam = Jam(timbers)
   for at, id in order {
+    invariant jam.timbers == timbers
+    invariant every done in order[..at] { not jam.is_wedged(done) }
+    invariant if names_trunks_once(order, timbers.size) { jam.eddy.trunks() == order[..at] }
+    invariant if names_trunks_once(order, timbers.size) {
+      every turn, level in jam.levels { level == (levels.get(turn) else :low) }
+    }
+
     jam.set_water(levels.get(at) else :low)
     if jam.is_wedged(id) { jam.send_to_eddy(id, loads.get(id) else jam.load(id)) }
   }
 
   jam.set_water(water)
   jam
+}
+
+// What a link carries is enough, whatever has been put back.
+pub proof fn a_jam_can_be_rebuilt_from_its_link(jam: Jam) {
+  spec again = after_freeing(
+    jam.timbers,
+    jam.eddy.trunks(),
+    levels: jam.levels,
+    water: jam.water,
+    loads: jam.kept_loads(),
+  )
+  claim again.eddy.trunks() == jam.eddy.trunks() and again.water == jam.water
+  claim again.levels == jam.levels and again.last_loads == jam.last_loads
 }
 
 spec fn names_trunks_once(order: [Int], trunk_count: Int) -> Bool {

@@ -104,6 +104,54 @@ proof fn takes_no_smaller_shares(
   takes_no_smaller_shares(timbers, freed, lower, higher, id, upper)
 }
 
+// It makes no difference in what order the trunks went, or whether any has been away and come back.
+pub proof fn the_same_trunks_give_the_same_load(
+  timbers: [Timber],
+  freed: [Int],
+  others: [Int],
+  water: Level,
+  id: Int,
+) {
+  require 0 <= id < timbers.size
+  require every trunk in 0..timbers.size { freed.has(trunk) == others.has(trunk) }
+  claim load_on(timbers, freed, water, id) == load_on(timbers, others, water, id)
+
+  the_same_trunks_give_the_same_shares(timbers, freed, others, water, id, id)
+}
+
+proof fn the_same_trunks_give_the_same_shares(
+  timbers: [Timber],
+  freed: [Int],
+  others: [Int],
+  water: Level,
+  id: Int,
+  count: Int,
+) {
+  require 0 <= count <= id < timbers.size
+  require every trunk in 0..timbers.size { freed.has(trunk) == others.has(trunk) }
+  decreases count
+  claim load_so_far(timbers, freed, water, id, count)
+    == load_so_far(timbers, others, water, id, count)
+
+  if count == 0 {
+    filter_same(
+      range_list(0, timbers.size),
+      other => not freed.has(other),
+      other => not others.has(other),
+    )
+    return
+  }
+
+  upper = count - 1
+  the_same_trunks_give_the_same_shares(timbers, freed, others, water, upper, upper)
+  the_same_trunks_give_the_same_shares(timbers, freed, others, water, id, upper)
+  filter_same(
+    timbers[upper].crosses,
+    other => upper < other < timbers.size and not freed.has(other),
+    other => upper < other < timbers.size and not others.has(other),
+  )
+}
+
 // Works out what each trunk bears once those in `freed` have gone.
 pub fn weigh(timbers: [Timber], freed: [Int], water: Level) -> List<Bearing> {
   spec weights = own_weights(timbers, freed)
