@@ -75,11 +75,6 @@ pub proof fn closing_up_costs_no_trunk_its_turn(current: Current, eddy: Eddy, po
   claim closed.turn_at(clock.next_beat) == if next == closed.floaters.size { 0 } else { next }
 
   prove closed.circuit() == 32
-  prove every at, floater in closed.floaters {
-    was = eddy.floaters[if at < position { at } else { at + 1 }]
-    (floater.start >= clock.next_beat.floor_mod(32))
-      == (was.start >= current.next_beat.floor_mod(32))
-  }
 }
 
 fn closed_up(take current: Current, take eddy: Eddy, position: Int) -> (Current, Eddy) {

@@ -199,9 +199,6 @@ pub fn Jam.put_back(edit self, id: Int) -> Bool {
   @eddy.remove(position)
   prove @eddy.trunks() == without(old @eddy.trunks(), position)
   prove not @eddy.trunks().has(id)
-  prove every at, other in old @eddy.trunks() {
-    at == position or @eddy.trunks()[if at < position { at } else { at - 1 }] == other
-  }
 
   _ = @levels.remove(position)
   _ = @last_loads.remove(position)
@@ -278,12 +275,8 @@ pub fn after_freeing(
 
   var jam = Jam(timbers)
   for at, id in order {
-    invariant jam.timbers == timbers
     invariant every done in order[..at] { not jam.is_wedged(done) }
     invariant if names_trunks_once(order, timbers.size) { jam.eddy.trunks() == order[..at] }
-    invariant if names_trunks_once(order, timbers.size) {
-      every turn, level in jam.levels { level == (levels.get(turn) else :low) }
-    }
 
     jam.set_water(levels.get(at) else :low)
     if jam.is_wedged(id) { jam.send_to_eddy(id, loads.get(id) else jam.load(id)) }
