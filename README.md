@@ -75,8 +75,8 @@ freeing can retune distant trunks.
   whole jam untouched. Back restores the level with the tune.
 - An arrow key moves one level for each press, however long it's held. Asking for the level that the
   water already has does nothing.
-- Higher water climbs the boulders, and has more, longer and bolder streaks. They don't move,
-  and they fade out short of the ending's words.
+- Higher water climbs the boulders, and has more, longer and bolder streaks. They don't move, and
+  they fade out short of the ending's words.
 - The gauge stands at the window's left edge, or lies above the jam on a tall, slim phone.
 
 ## Limits
@@ -87,6 +87,9 @@ freeing can retune distant trunks.
   in steps, so a small change of load may leave one as it was.
 - Pitch and ink stop rising at 2,300 kg.
 - The eddy pauses in a hidden tab.
+- The eddy closes up at once, with no glide. A knock that's less than a tenth of a second away when
+  its note is pressed still sounds.
+- The notes close up under the pointer, so a double click can put back two trunks.
 - Nothing is saved on the device. A tune is kept by its link, so going Back and then pressing
   "New jam" loses a tune whose link wasn't copied.
 - Keys play at full strength. Only a slow pointer or finger plays softly.
@@ -110,6 +113,8 @@ with its kilograms, as in `?jam=5&loads=y204&freed=y`. The page leaves that out 
 | `water` isn't exactly 0, 1, 2 or 3 | opens at Low | the same |
 | `levels` isn't exactly one such digit for each letter | pairs them by position, takes a bad or missing digit as Low, and drops spare ones | the same |
 | `loads` isn't exactly such a list, of freed letters and plain whole numbers | takes the number that follows each freed letter's first appearance, and works out any other load from the order and levels | the same |
+
+A load in a link is taken as it's written, even if no jam could give it.
 
 An address with no jam means the first one, and one with no `water` or `levels` means Low. That
 isn't damage, and nor is an empty list of letters or loads, or an extra part such as
@@ -137,15 +142,19 @@ are in site/src.
 | Raising the water never lessens a wedged trunk's load or lowers its note. Returning to a level with nothing freed meanwhile restores every load. | loads.stet, jam.stet |
 | Changing the water frees no trunk, and changes no note or beat in the eddy, nor the level at which a trunk came loose. | jam.stet |
 | At Low, a freeing changes a wedged trunk's load only if one that leaned on it has gone, has lost a support, or has had its own load changed. A heap that no wedged trunks join to the freed one keeps all its loads. Above Low, that holds for a trunk or a heap whose shares of the push haven't changed. | shifts.stet |
-| A trunk sings the note for its load, so it changes note only when its load changes. Each trunk that changes gets a slide, which goes the way its load went. | jam.stet |
+| A trunk sings the note for its load, so it changes note only when its load changes. Each trunk that stays wedged and changes gets a slide, which goes the way its load went. | jam.stet |
 | When a slide's turn comes, it goes to the note that its trunk has then. It's dropped just when the trunk has been freed, or is back at the note that it was to leave. | jam.stet |
 | Any wedged trunk can be freed, and no other goes with it. So any order clears the jam, which counts as cleared only when every trunk has gone. | jam.stet |
-| A freed trunk joins the end of the eddy with its last note, and the trunks before it don't change. That holds too for a jam that's rebuilt from a link's order and levels. The load that it's shaded by has that same note. | jam.stet |
-| Each trunk in the eddy has exactly one beat in every circuit, in the order they were freed. Each follows the one before by that one's length in beats, and a circuit is 32 beats for any tune that fits. | eddy.stet |
+| A freed trunk joins the end of the eddy with its last note, and the trunks before it don't change. That holds too for a jam that's rebuilt from a link's order and levels, except that a trunk takes any load that the link gives it. The load that it's shaded by has that same note. | jam.stet |
+| Each trunk is either wedged or freed, never both. Any freed trunk can be put back, and no other comes with it. The water stays, and the rest of the tune keeps its order, notes, lengths, levels and last loads. | jam.stet |
+| A wedged trunk's load depends only on which trunks are wedged and on the water. Freeing a trunk and putting it straight back restores every load. | loads.stet, jam.stet |
+| Whatever has been put back, a jam's order, levels, water and kept loads rebuild the same tune. A load is kept just when the order and levels wouldn't give it. | jam.stet |
+| Each trunk in the eddy has exactly one beat in every circuit, in the order they were freed. The first is on the first beat, and each follows the one before by that one's length in beats, even after one has left. A circuit is 32 beats for any tune that fits. | eddy.stet |
 | The eddy's clock hands out each knock that's due once, in order, and none for a trunk that's still drifting down. Once all have arrived they take turns in the order they were freed, however the frames fall. | current.stet |
+| When a trunk leaves a tune that fits the circuit, the one that was next to knock still is, or the one behind it if that's the one that left. The count of beats turns back by no more than the beats that it took. | current.stet |
 | A link's jam is called damaged just when it's given and isn't a whole number from 0 to 4,294,967,295. It's then read as the first jam, at Low, with nothing freed. Otherwise it's read as the number given, or as the first jam if there's none. | address.stet |
 | A link that isn't called damaged is read as exactly the trunks that its letters spell, in order. Letters that are each a trunk's, with no repeat, are never called damaged. | address.stet |
-| A link that isn't called damaged is read as exactly the water and levels that its digits give, or as Low where a part is left out. A `water` of one digit from 0 to 3 is never called damaged, and nor is a `levels` with one for each letter. | address.stet |
+| A link that isn't called damaged is read as exactly the water and levels that its digits give, or as Low where a part is left out. A `water` of one digit from 0 to 3 is never called damaged, and nor is a `levels` with one for each letter. A link with no `loads` is read as giving none. | address.stet |
 
 The proofs stop here:
 
@@ -168,16 +177,21 @@ These are only tested:
   jams that "New jam" offers, and `stet test --scripts` does so for every thirteenth. That runs as
   native code, while the five links are played on the page.
 - **What the page does with a link.** That it takes each part from the address, plays what's left of
-  damaged letters and levels, paired by position, and shows and ends the notice. That a link that it
-  writes or copies is undamaged, and opens the same water, loads and tune. The notice is put in an
-  alert after the page has loaded, but no real screen reader has been tried.
+  damaged letters and levels, paired by position, and shows and ends the notice. How the text of
+  `loads` is written and read. That a link that it writes or copies is undamaged, and opens the same
+  water, loads and tune. The notice is put in an alert after the page has loaded, but no real screen
+  reader has been tried.
+- **Pressing a note.** That one press by pointer, finger or key puts back one trunk, what rings and
+  slides, which holds carry on, what Back restores, and the tooltip. That a trunk that's drifting
+  down keeps its time when the eddy turns back.
 - **Changing the water.** The gauge and the arrow keys, holds that carry on, what Back restores, and
   that the page starts no stale slide when changes and freeings come quickly. The gauge names its
   level in a status for screen readers.
 - **The layout.** That the gauge, the sound button, the notice, the hint and the score keep clear of
   each other and of the trunks, at eleven window sizes. That a full score's names stay apart, at
   six, and that the gauge's buttons are at least 44 pixels each way, at four. Other sizes and other
-  fonts may fit less well.
+  fonts may fit less well. site/test/ending.py checks from pictures that no streak touches the
+  ending's words, at six sizes and each level that has streaks.
 - When the hint shows.
 - That the eddy pauses in a hidden tab, and moves on by at most one beat when the tab comes back.
 - That a trunk meets the stone as it sounds, and is never first heard before one freed earlier.
@@ -197,4 +211,4 @@ The notice of a damaged link isn't a toast, since toasts float over the page and
 notice has to keep clear of the trunks, the hint and the score. The gauge is four of the look's
 plain buttons. It isn't a select from widgets/menus, whose list would float over the trunks and take
 their letters, or widgets/tabs, whose arrows wrap around at the ends, or widgets/range_slider, which
-has two thumbs.
+has two thumbs. The score's notes are plain buttons too, with tooltips.
