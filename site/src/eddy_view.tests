@@ -154,6 +154,13 @@ test "a finger puts back just the trunk whose name it's on, at any size" {
   tab.visit("/?jam=5&water=3&freed={all_letters}")
   tab.resize(width, height)
   tab.set_frame_rate(4)
+  names = tab.bounding_boxes(css(".score button"))
+  expect names.size == 18 and names[0].x >= 0.0 and names[17].x + names[17].width <= F64(width)
+  for at, box in names {
+    expect box.y + box.height <= F64(height)
+    expect at == 0 or box.x >= names[at - 1].x + names[at - 1].width + 4.0
+  }
+
   tab.tap(note("R, A2"))
   expect tab.name_of(css(".trunk")) == "Trunk R bears 2,135 kg and sings D5"
   expect heard(:ring) == ["D5"]

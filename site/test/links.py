@@ -46,7 +46,9 @@ class Links(unittest.TestCase):
                 self.assertIn(f"This browser wouldn't copy it. {advice}", tab.evaluate(NEXT_TOAST))
 
     def test_the_longest_link_fits_its_toast_on_a_phone(self):
-        link = f"/?jam=4294967295&water=3&levels={'3' * 19}&freed=qwertyuasdfghzxcvbp"
+        letters = "qwertyuasdfghzxcvb"
+        loads = "".join(f"{letter}1000" for letter in letters)
+        link = f"/?jam=4294967295&water=3&levels={'3' * 19}&loads={loads}&freed={letters}p"
         tab = Tab(self.browser, link, LOCKED_CLIPBOARD)
         tab.click("Copy a link")
         tab.evaluate(NEXT_TOAST)
