@@ -141,29 +141,33 @@ are in site/src.
 | A trunk is aground just when it has no support, and the rocks bear exactly what the jam weighs, plus the push while any trunk is wedged. | loads.stet |
 | Raising the water never lessens a wedged trunk's load or lowers its note. Returning to a level with nothing freed meanwhile restores every load. | loads.stet, jam.stet |
 | Changing the water frees no trunk, and changes no note or beat in the eddy, nor the level at which a trunk came loose. | jam.stet |
-| At Low, a freeing changes a wedged trunk's load only if one that leaned on it has gone, has lost a support, or has had its own load changed. A heap that no wedged trunks join to the freed one keeps all its loads. Above Low, that holds for a trunk or a heap whose shares of the push haven't changed. | shifts.stet |
+| At Low, a freeing changes a wedged trunk's load only if one that leaned on it has gone, has lost a support, or has had its own load changed. So a separate heap keeps all its loads. Above Low, a load can also change with its share of the push. | shifts.stet |
 | A trunk sings the note for its load, so it changes note only when its load changes. Each trunk that stays wedged and changes gets a slide, which goes the way its load went. | jam.stet |
-| When a slide's turn comes, it goes to the note that its trunk has then. It's dropped just when the trunk has been freed, or is back at the note that it was to leave. | jam.stet |
+| When a slide's turn comes, it goes to the note that its trunk has then. There's no slide just when the trunk has been freed, or is back at its old note. | jam.stet |
 | Any wedged trunk can be freed, and no other goes with it. So any order clears the jam, which counts as cleared only when every trunk has gone. | jam.stet |
-| A freed trunk joins the end of the eddy with its last note, and the trunks before it don't change. That holds too for a jam that's rebuilt from a link's order and levels, except that a trunk takes any load that the link gives it. The load that it's shaded by has that same note. | jam.stet |
+| A freed trunk joins the end of the eddy with its last note, and the trunks before it don't change. Its shade and its note go by the same load. | jam.stet |
 | Each trunk is either wedged or freed, never both. Any freed trunk can be put back, and no other comes with it. The water stays, and the rest of the tune keeps its order, notes, lengths, levels and last loads. | jam.stet |
 | A wedged trunk's load depends only on which trunks are wedged and on the water. Freeing a trunk and putting it straight back restores every load. | loads.stet, jam.stet |
-| Whatever has been put back, a jam's order, levels, water and kept loads rebuild the same tune. A load is kept just when the order and levels wouldn't give it. | jam.stet |
+| What a link is meant to carry is enough to rebuild the same tune, whatever has been put back. A trunk's load is listed just when the order and levels wouldn't give it. | jam.stet |
 | Each trunk in the eddy has exactly one beat in every circuit, in the order they were freed. The first is on the first beat, and each follows the one before by that one's length in beats, even after one has left. A circuit is 32 beats for any tune that fits. | eddy.stet |
 | The eddy's clock hands out each knock that's due once, in order, and none for a trunk that's still drifting down. Once all have arrived they take turns in the order they were freed, however the frames fall. | current.stet |
-| When a trunk leaves a tune that fits the circuit, the one that was next to knock still is, or the one behind it if that's the one that left. The count of beats turns back by no more than the beats that it took. | current.stet |
+| Putting a trunk back costs no other its turn, and sets the count of beats back by no more than that trunk's length. This is proved for a tune that fits the circuit, and only for trunks that have reached the eddy. One that's still drifting down can miss a circuit (see REVIEWS.md). | current.stet |
 | A link's jam is called damaged just when it's given and isn't a whole number from 0 to 4,294,967,295. It's then read as the first jam, at Low, with nothing freed. Otherwise it's read as the number given, or as the first jam if there's none. | address.stet |
 | A link that isn't called damaged is read as exactly the trunks that its letters spell, in order. Letters that are each a trunk's, with no repeat, are never called damaged. | address.stet |
 | A link that isn't called damaged is read as exactly the water and levels that its digits give, or as Low where a part is left out. A `water` of one digit from 0 to 3 is never called damaged, and nor is a `levels` with one for each letter. A link with no `loads` is read as giving none. | address.stet |
 
 The proofs stop here:
 
+- The page keeps its tune only in the address. It writes that after each freeing, press on a note or
+  change of water, and reads the jam back from it. Writing the address, and reading its `loads`, are
+  only tested. So a slip there could change the tune while you play, as well as in a sent link.
 - They take a jam's weights, and which trunks touch, as given. It's checked at run time that each
   weight is positive, and that no trunk lists another twice.
 - The claims that use a trunk's load assume that working it out doesn't overflow.
 - They're about notes and beats, and not about hertz or seconds.
-- None covers a view, a handler or a task, or the code that calls Web Audio. The compiler does keep
-  that code to speaker.stet.
+- None covers a view, a handler or a task, or the code that calls Web Audio. So it isn't proved that
+  a press reaches the trunk that was meant, or that a slide or a knock is heard. The compiler does
+  keep Web Audio to speaker.stet.
 
 These are only tested:
 
