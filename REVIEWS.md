@@ -49,3 +49,52 @@ none.**
 - **Very small windows cut things off.** At 280 by 653, the first and last names of
   `?jam=5&water=3&freed=cvxzbhfsagdtyeqwur` run off the screen. At 568 by 320, the notice of a
   damaged link to that tune covers the foot of the gauge's "Low".
+
+## 2027-01-08, a second look, at 6b14918
+
+Tried the built page in Chromium, where the review above didn't:
+
+- 1,500 links on as many jams, 200 of them above 99,999, against a separate model of the loads that
+  took its weights and crossings from native code. Every load and note agreed.
+- 400 quick presses, keys and changes of water, following each trunk's rings and slides. None jumped
+  or ended on a wrong note. A full tune kept its beat for 41 seconds, even at a quarter of the
+  processor's speed.
+- Dark mode, forced colors, 36 window sizes, and pinching the score.
+- Keys and taps behind the help, taps on a toast that covers the score, keys after the focused
+  button has gone, Back and Forward, leaving the page and returning, and 22 oddly written links.
+
+Touch and forced colors were emulated. No real phone, speaker, screen reader or other browser was
+tried. The code hasn't changed, so the two bugs above are still open.
+
+### Bugs
+
+**3. With a dark high-contrast theme, the trunks can hardly be seen.**
+
+- Input: turn on forced colors with a dark theme, as Windows' contrast themes do. In Chromium's
+  tools, emulate `forced-colors: active` and `prefers-color-scheme: dark`. Open
+  `?jam=5&water=2&freed=tq` at 1280 by 800.
+- Right: the trunks stand out from the river, and a heavier one looks darker. SPEC.md has them as
+  black ink on white paper, and the page keeps that look in ordinary dark mode.
+- Seen: the paper turns black and the ink stays black. The wedged trunks, the eddy and the streaks
+  all but vanish, so no load can be told by its shade. The letters, rocks, logger and controls still
+  show.
+- With a light or a dark theme, the score also loses the lines that show each note's length.
+
+**4. Back can fail to undo "New jam", and the jam that was left is lost.** This one is small, since
+that jam is whole.
+
+- Input: open `?jam=1234` in a new tab. Press "New jam" and then Back, eleven times over, as someone
+  would who keeps preferring the jam that they have.
+- Right: each Back returns to jam 1234. README.md says that Back undoes "New jam". Its exception is
+  for ten untouched jams in a row, to keep a tune in the history, and here the history never holds
+  more than two jams.
+- Seen: the first ten do. The eleventh Back leaves the site, and jam 1234 is gone from the history.
+  If the jam was itself reached by "New jam" from a tune, it's lost on the tenth.
+
+### Known gaps, for the owner to decide
+
+- **On a small phone that's on its side, the toolbar hides the ends of trunks.** README.md doesn't
+  promise that it keeps clear of them. Of jams 0 to 99, it covers some ink in 7 at 740 by 360, in 22
+  at 667 by 331, and in 56 at 568 by 320. At that last size, on `?jam=5&freed=cvx` with the sound
+  on, the end of Y lies under "Rebuild this jam", so a tap there empties the tune, until Back. No
+  trunk was as much as half covered, and taps on the ink that shows rang a trunk.
