@@ -1,4 +1,5 @@
 import test_tabs { BrowserTab, becomes_true, css, open_blank_tab, open_tab, role, wait }
+import ./geometry { Point }
 import ./helpers {
   Listener, copied_query, free, heard, letter_place, may_differ, notice, score, trunk_named, water,
 }
@@ -250,4 +251,59 @@ test "a note shows what it does on hover and on focus, and the help explains it"
   expect not tab.is_visible(role(:tooltip))
   tab.click(role(:button, "How to play"))
   expect tab.is_visible(css(".help b", text: "Put one back."))
+}
+
+type Presser = finger | mouse
+
+// A place in the window, which is `along` a note from 0 to 1, and halfway up it.
+fn place_on(tab: BrowserTab, target: Str, along: F64 = 0.5) -> Point {
+  box = tab.bounding_box(target)
+  Point(box.x + along * box.width, box.y + box.height / 2.0)
+}
+
+fn Presser.come_down(self, tab: BrowserTab, place: Point) {
+  match self {
+    :finger => tab.finger_down(css("main"), place.x, place.y)
+    :mouse => {
+      tab.point_at(css("main"), place.x, place.y)
+      tab.pointer_down()
+    }
+  }
+}
+
+fn Presser.lift(self, tab: BrowserTab) {
+  match self {
+    :finger => tab.finger_up()
+    :mouse => tab.pointer_up()
+  }
+}
+
+fn Presser.tap(self, tab: BrowserTab, place: Point) {
+  @come_down(tab, place)
+  @lift(tab)
+}
+
+test "a double tap on a note puts back one trunk, which one Back restores" {
+  set_time_limit(120s)
+  tab = open_tab("/?jam=5&freed=tqh")
+  tab.resize(360, 640)
+  tab.set_frame_rate(10)
+  presser = each(Presser.all)
+  place = place_on(tab, note("Q, E3"), along: each(0.1, 0.5, 0.9))
+  presser.tap(tab, place)
+  wait(200ms)
+  presser.tap(tab, place)
+  expect score(tab) == "A4 C3" and tab.address() == "/?jam=5&freed=th"
+  expect tab.is_focused(water())
+  tab.back()
+  expect tab.address() == "/?jam=5&freed=tqh"
+}
+
+test "a tap that comes 0.7 seconds after another puts back a second trunk" {
+  tab = open_tab("/?jam=5&freed=tqh")
+  tab.resize(360, 640)
+  tab.tap(note("Q, E3"))
+  wait(700ms)
+  tab.tap(note("H, C3"))
+  expect tab.address() == "/?jam=5&freed=t"
 }
