@@ -1,5 +1,6 @@
+import random
 import test_tabs { BrowserTab, becomes_true, css, open_blank_tab, open_tab, role, wait }
-import ./geometry { Point }
+import ./geometry { Point, mix }
 import ./helpers {
   Listener, copied_query, free, heard, letter_place, may_differ, notice, score, trunk_named, water,
 }
@@ -306,4 +307,34 @@ test "a tap that comes 0.7 seconds after another puts back a second trunk" {
   wait(700ms)
   tab.tap(note("H, C3"))
   expect tab.address() == "/?jam=5&freed=t"
+}
+
+// A press with no presser is by Enter.
+test "in any run of presses, each puts back its own trunk, unless a hand's comes too soon" {
+  set_time_limit(120s)
+  var rng = random.new(each(0..3))
+  tab = open_tab("/?jam=5&freed={all_letters}")
+  tab.set_frame_rate(4)
+  var left = all_letters.chars.list().map(letter => "{letter}"), ready_in = 0ms
+  while left.size > 6 {
+    at = rng.below(left.size)
+    target = css(".score li:nth-child({at + 1}) button")
+    presser = Presser.all.get(rng.below(3))
+    is_too_soon = presser is not none and ready_in > 0ms
+    held = [0ms, 0ms, 600ms][rng.below(3)]
+    if presser is some(hand) {
+      hand.come_down(tab, place_on(tab, target, along: mix(0.1, 0.9, rng.float())))
+      wait(held)
+      hand.lift(tab)
+      ready_in = if is_too_soon { ready_in - held } else { 500ms }
+    } else {
+      tab.press_in(target, "enter")
+    }
+
+    if not is_too_soon { _ = left.remove(at) }
+    expect tab.address().ends_with("&freed={left.join("")}")
+    pause = [0ms, 250ms, 499ms, 500ms][rng.below(4)]
+    wait(pause)
+    ready_in -= pause
+  }
 }
