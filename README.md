@@ -89,7 +89,9 @@ freeing can retune distant trunks.
 - The eddy pauses in a hidden tab.
 - The eddy closes up at once, with no glide. A knock that's less than a tenth of a second away when
   its note is pressed still sounds.
-- The notes close up under the pointer, so a double click can put back two trunks.
+- A press on a note, by finger or pointer, does nothing if it begins less than half a second after
+  such a press put a trunk back. The notes close up under the hand, so a double tap would take two.
+  Enter and Space neither wait nor start the wait.
 - Nothing is saved on the device. A tune is kept by its link, so going Back and then pressing
   "New jam" loses a tune whose link wasn't copied.
 - Keys play at full strength. Only a slow pointer or finger plays softly.

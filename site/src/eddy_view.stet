@@ -14,6 +14,12 @@ import ./whirl
 // A browser gives a note the touches that only just miss it. This is in pixels.
 const fingertip = 16.0
 
+// The notes close up under the hand, so a second tap within this many milliseconds is a stray one.
+const double_tap = 500.0
+
+// When a finger or a pointer last put a trunk back.
+var last_press: F64? = none
+
 pub view EddyView() {
   Point { x, y } = river.layout.eddy_middle
   radii = river.layout.eddy_radii / 100.0
@@ -87,8 +93,15 @@ fn height_of(note: Note) -> F64 { 0.09 * F64(Int(note)) }
 // It reaches up by `headroom` to the top of the score, which makes it easier to press, and keeps
 // its tooltip off the higher notes.
 view NoteButton(floater: Floater, headroom: F64) {
-  var is_tapped = false
+  var tapped_at: F64? = none
+  var is_stray = false
   live purpose = "Put back trunk {river.name_of(floater.trunk)}"
+
+  fn press(time: F64) {
+    if @is_stray { return }
+    @last_press = time
+    hands.put_back(floater.trunk)
+  }
 
   // A finger makes no click after a long press, or while another is holding a trunk. When it does
   // make one, that has to be stopped, or it would land on the note that takes this one's place.
@@ -99,12 +112,16 @@ view NoteButton(floater: Floater, headroom: F64) {
     style.margin-top="{-headroom}em"
     style.padding-top="{headroom}em"
     style.padding-bottom="{height_of(floater.note)}em"
-    on.click={hands.put_back(floater.trunk)}
-    on.pointerup={@is_tapped = event.touch and is_near(event)}
+    on.click={
+      if event.click_count == 0 { hands.put_back(floater.trunk) } else { press(event.time_stamp) }
+    }
+    on.mousedown={event.prevent_default()}
+    on.pointerdown={@is_stray = @last_press is some(time) and event.time_stamp - time < double_tap}
+    on.pointerup={@tapped_at = if event.touch and is_near(event) { event.time_stamp } else { none }}
     on.touchend={
-      if not @is_tapped { return }
+      time = @tapped_at else return
       event.prevent_default()
-      hands.put_back(floater.trunk)
+      press(time)
     }
   >
     {floater.note.label}

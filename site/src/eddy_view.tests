@@ -168,6 +168,7 @@ test "a finger puts back just the trunk whose name it's on, at any size" {
   expect heard(:ring) == ["D5"]
 
   // Another note takes this one's place under the finger.
+  wait(500ms)
   tab.tap(note("C, E5"))
   wait(1s)
   expect tab.address().ends_with("&freed=vxzbhfsagdtyeqwu")
@@ -295,7 +296,7 @@ test "a double tap on a note puts back one trunk, which one Back restores" {
   wait(200ms)
   presser.tap(tab, place)
   expect score(tab) == "A4 C3" and tab.address() == "/?jam=5&freed=th"
-  expect tab.is_focused(water())
+  expect tab.count(css(".score :focus")) == 0
   tab.back()
   expect tab.address() == "/?jam=5&freed=tqh"
 }
