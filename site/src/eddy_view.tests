@@ -5,6 +5,7 @@ import ./helpers {
   Listener, copied_query, free, heard, letter_place, may_differ, notice, score, trunk_named, water,
 }
 import ./speaker { Speaker }
+import ./stage
 
 with test_tabs, Speaker = Listener {}
 
@@ -273,6 +274,13 @@ fn Presser.come_down(self, tab: BrowserTab, place: Point) {
   }
 }
 
+fn Presser.slide_to(self, tab: BrowserTab, place: Point) {
+  match self {
+    :finger => tab.finger_move(css("main"), place.x, place.y)
+    :mouse => tab.point_at(css("main"), place.x, place.y)
+  }
+}
+
 fn Presser.lift(self, tab: BrowserTab) {
   match self {
     :finger => tab.finger_up()
@@ -338,4 +346,31 @@ test "in any run of presses, each puts back its own trunk, unless a hand's comes
     wait(pause)
     ready_in -= pause
   }
+}
+
+test "a note that's pressed while Y comes loose goes back, unless the hand slides off" {
+  set_time_limit(120s)
+  (width, height, along, is_held_by_key, slide, left) = each(
+    (1280, 800, 0.8, true, 0.0, "ty"),
+    (1280, 800, 0.5, false, 0.0, "ty"),
+    (360, 640, 0.95, true, 0.0, "ty"),
+    (360, 640, 0.05, false, 0.0, "ty"),
+    (1280, 800, 0.8, true, 100.0, "tqy"),
+    (360, 640, 0.5, false, 100.0, "tqy"),
+  )
+  presser = each(Presser.all)
+  tab = open_tab("/?jam=5&freed=tq")
+  tab.resize(width, height)
+  tab.set_frame_rate(4)
+  Point { x, y } = letter_place("y", layout: stage.for_window(width, height))
+  if is_held_by_key { tab.key_down("y") } else { tab.finger_down(water(), x, y, finger: 2) }
+  wait(1s)
+  place = place_on(tab, note("Q, E3"), along: along)
+  presser.come_down(tab, place)
+  wait(3s)
+  expect score(tab) == "A4 E3 A3"
+  if slide > 0.0 { presser.slide_to(tab, place - Point(0.0, slide)) }
+  presser.lift(tab)
+  expect tab.address() == "/?jam=5&freed={left}"
+  expect score(tab) == if left == "ty" { "A4 A3" } else { "A4 E3 A3" }
 }
