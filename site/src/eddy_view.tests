@@ -12,6 +12,7 @@ with test_tabs, Speaker = Listener {}
 const all_letters = "cvxzbhfsagdtyeqwur"
 
 fn note(name: Str) -> Text { role(:button, "Put back trunk {name}") }
+fn note_at(at: Int) -> Text { css(".score li:nth-child({at + 1}) button") }
 
 fn expect_ringing(tab: BrowserTab, letters: Str) {
   expect tab.count(css(".ringing")) == letters.size
@@ -327,7 +328,7 @@ test "in any run of presses, each puts back its own trunk, unless a hand's comes
   var left = all_letters.chars.list().map(letter => "{letter}"), ready_in = 0ms
   while left.size > 6 {
     at = rng.below(left.size)
-    target = css(".score li:nth-child({at + 1}) button")
+    target = note_at(at)
     presser = Presser.all.get(rng.below(3))
     is_too_soon = presser is not none and ready_in > 0ms
     held = [0ms, 0ms, 600ms][rng.below(3)]
@@ -373,4 +374,66 @@ test "a note that's pressed while Y comes loose goes back, unless the hand slide
   presser.lift(tab)
   expect tab.address() == "/?jam=5&freed={left}"
   expect score(tab) == if left == "ty" { "A4 A3" } else { "A4 E3 A3" }
+}
+
+type Upset = trunk_freed | note_put_back | own_note_put_back | note_restored | second_finger
+
+test "however the score moves under a still hand, just the note that it came down on goes back" {
+  set_time_limit(120s)
+  (upset, presser) = (each(Upset.all), each(Presser.all))
+  var rng = random.new(2 * Int(upset) + Int(presser))
+  tab = open_tab("/?jam=5&freed=tqhcv")
+  tab.set_frame_rate(4)
+  tab.press_in(note_at(4), "enter")
+  var left: List<Text> = ["t", "q", "h", "c"]
+  at = rng.below(4)
+  other = (at + 1 + rng.below(3)) % 4
+  gone = if upset == :own_note_put_back { at } else { other }
+  pressed = copy left[at]
+
+  presser.come_down(tab, place_on(tab, note_at(at), along: mix(0.05, 0.95, rng.float())))
+  match upset {
+    :trunk_freed => free(tab, "y")
+    :note_put_back | :own_note_put_back => tab.press_in(note_at(gone), "enter")
+    :note_restored => tab.back()
+    :second_finger => {
+      tab.finger_down(note_at(gone), 8.0, 8.0, finger: 2)
+      tab.finger_up(finger: 2)
+    }
+  }
+
+  match upset {
+    :trunk_freed => left.push("y")
+    :note_restored => left.push("v")
+    else => _ = left.remove(gone)
+  }
+
+  presser.lift(tab)
+  expect tab.address().ends_with("&freed={left.filter(letter => letter != pressed).join("")}")
+}
+
+test "a note that moves under a hand that came down on bare paper stays" {
+  set_time_limit(120s)
+  presser = each(Presser.all)
+  tab = open_tab("/?jam=5&freed=tqy")
+  tab.set_frame_rate(4)
+  place = place_on(tab, note("Y, A3"), along: 0.95)
+  tab.press_in(note("Y, A3"), "enter")
+  presser.come_down(tab, place)
+  tab.back()
+  presser.lift(tab)
+  expect tab.address() == "/?jam=5&freed=tqy"
+}
+
+test "a press doesn't carry over to the jam that Back returns to" {
+  set_time_limit(120s)
+  presser = each(Presser.all)
+  tab = open_tab("/?jam=5&freed={all_letters}")
+  tab.set_frame_rate(4)
+  tab.click(role(:button, "New jam"))
+  free(tab, "z")
+  presser.come_down(tab, place_on(tab, note_at(0)))
+  tab.back()
+  presser.lift(tab)
+  expect tab.address() == "/?jam=5&freed={all_letters}"
 }
