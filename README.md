@@ -41,8 +41,11 @@ trunk knocks its last note. On jam 5, freeing U and then Y scores E3, D3. Puttin
 though freeing Y alone would have given A3. It costs a new part in some links, `loads` (see Links).
 
 - Each note in the score is a button, named as in "Put back trunk Q, E3". One press, by pointer,
-  finger, Enter or Space, puts back one trunk, however long it's held. A pointer or a finger that
-  slides off the note puts back none. The focus then goes to the river.
+  finger, Enter or Space, puts back one trunk, however long it's held. The focus then goes to the
+  river.
+- A press belongs to the note that it came down on, even if the score moves under it. It puts back
+  none if the hand slides off, clear of both where the note was and where it is now, or if the note
+  has gone, or the page has turned to another jam.
 - The trunk leaves the eddy at once, even if it's still drifting down, and needs no logger. The
   press turns the sound on. The trunk rings once, with the note for the load that it bears now, and
   the wedged trunks whose notes change slide. If it's freed again, it joins the end of the tune.

@@ -6,13 +6,11 @@ import ./geometry { Line, Point }
 import ./hands
 import ./ink { Ink, Rock }
 import ./landscape
+import ./press { Press }
 import ./river
 import ./scale { Note, darkness }
 import ./tune
 import ./whirl
-
-// A browser gives a note the touches that only just miss it. This is in pixels.
-const fingertip = 16.0
 
 // The notes close up under the hand, so a second tap within this many milliseconds is a stray one.
 const double_tap = 500.0
@@ -73,7 +71,8 @@ fn moving(from: Line, to: Line) -> Text {
 pub view Score() {
   live top = river.log_jam.eddy.floaters.map(floater => height_of(floater.note)).max() else 0.0
 
-  <ol class="score" aria-label="The eddy's tune">
+  // The key ends any press when the page turns to another jam, whose trunks have the same ids.
+  <ol class="score" aria-label="The eddy's tune" key={river.seed}>
     for floater in river.log_jam.eddy.floaters {
       <li
         class.knocking={
@@ -93,18 +92,26 @@ fn height_of(note: Note) -> F64 { 0.09 * F64(Int(note)) }
 // It reaches up by `headroom` to the top of the score, which makes it easier to press, and keeps
 // its tooltip off the higher notes.
 view NoteButton(floater: Floater, headroom: F64) {
-  var tapped_at: F64? = none
-  var is_stray = false
+  // The presses that came down on this note, by their pointers' ids.
+  var presses = Map<Int, Press>()
   live purpose = "Put back trunk {river.name_of(floater.trunk)}"
 
-  fn press(time: F64) {
-    if @is_stray { return }
-    @last_press = time
+  fn come_down(event: PointerEvent) {
+    // The mouse events that follow a press would take the focus from the river.
+    event.prevent_default()
+    is_stray = @last_press is some(time) and event.time_stamp - time < double_tap
+    if event.button == 0 and not is_stray { @presses[event.id] = Press(event) }
+  }
+
+  fn lift(event: PointerEvent) {
+    press = @presses.swap_remove(event.id) else return
+    if event.button != 0 or press.has_slid_off(event) { return }
+    @last_press = event.time_stamp
     hands.put_back(floater.trunk)
   }
 
-  // A finger makes no click after a long press, or while another is holding a trunk. When it does
-  // make one, that has to be stopped, or it would land on the note that takes this one's place.
+  // A hand's click goes to whichever note is under it by then, so only a key's is taken. Having a
+  // handler for moves makes this note hear the mouse lift, wherever that is.
   <button
     class="plain"
     aria-label="{@purpose}, {floater.note.label}"
@@ -112,24 +119,12 @@ view NoteButton(floater: Floater, headroom: F64) {
     style.margin-top="{-headroom}em"
     style.padding-top="{headroom}em"
     style.padding-bottom="{height_of(floater.note)}em"
-    on.click={
-      if event.click_count == 0 { hands.put_back(floater.trunk) } else { press(event.time_stamp) }
-    }
-    on.mousedown={event.prevent_default()}
-    on.pointerdown={@is_stray = @last_press is some(time) and event.time_stamp - time < double_tap}
-    on.pointerup={@tapped_at = if event.touch and is_near(event) { event.time_stamp } else { none }}
-    on.touchend={
-      time = @tapped_at else return
-      event.prevent_default()
-      press(time)
-    }
+    on.click={if event.click_count == 0 { hands.put_back(floater.trunk) }}
+    on.pointerdown={come_down(event)}
+    on.pointermove={}
+    on.pointerup={lift(event)}
+    on.pointercancel={_ = @presses.swap_remove(event.id)}
   >
     {floater.note.label}
   </button>
-}
-
-// A finger's events go to the note that it came down on, wherever it has slid since.
-fn is_near(event: PointerEvent) -> Bool {
-  -fingertip <= event.x <= event.width + fingertip
-    and -fingertip <= event.y <= event.height + fingertip
 }

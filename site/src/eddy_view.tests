@@ -303,6 +303,7 @@ test "a double tap on a note puts back one trunk, which one Back restores" {
   place = place_on(tab, note("Q, E3"), along: each(0.1, 0.5, 0.9))
   presser.tap(tab, place)
   wait(200ms)
+  expect tab.is_focused(water())
   presser.tap(tab, place)
   expect score(tab) == "A4 C3" and tab.address() == "/?jam=5&freed=th"
   expect tab.count(css(".score :focus")) == 0
