@@ -1,6 +1,7 @@
 import test_tabs { BoundingBox, BrowserTab, css, open_blank_tab, open_tab, wait }
 import ./geometry { Point }
-import ./helpers { score, trunk_named, water }
+import ./helpers { Listener, heard, letter_place, score, trunk_named, water }
+import ./speaker { Speaker }
 import ./stage { Stage }
 import ./tangle
 
@@ -195,4 +196,22 @@ test "the painting is as large as it was before the gauge, and no trunk moves as
   frame = tab.bounding_box(water())
   expect frame.width == F64(width) and frame.height.round() == painted
   expect tab.bounding_boxes(css(".trunk")) == trunks
+}
+
+test "on a phone that's on its side, Y is in view, and a tap on its letter only rings it"
+    with Speaker = Listener {} {
+  set_time_limit(120s)
+  (width, height) = each((568, 320), (667, 331), (740, 360))
+  tab = open_blank_tab()
+  tab.add_touch_screen()
+  tab.visit("/?jam=5&freed=cvx")
+  tab.resize(width, height)
+  tab.set_frame_rate(4)
+  tab.tap("Turn the sound on")
+  expect_clear([tab.bounding_box(trunk_named("y"))], tab.bounding_boxes(css(".tools")))
+  Point { x, y } = letter_place("y")
+  tab.finger_down(water(), x, y)
+  tab.finger_up()
+  expect heard(:ring) == ["A3"] and Speaker.set_muted.calls.is_empty()
+  expect tab.address() == "/?jam=5&freed=cvx"
 }
