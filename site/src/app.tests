@@ -215,3 +215,34 @@ test "on a phone that's on its side, Y is in view, and a tap on its letter only 
   expect heard(:ring) == ["A3"] and Speaker.set_muted.calls.is_empty()
   expect tab.address() == "/?jam=5&freed=cvx"
 }
+
+const phones_on_their_sides = [
+  (480, 320), (568, 320), (640, 280), (667, 331), (844, 390), (932, 430),
+]
+
+test "the toolbar covers no words and nowhere that a trunk could be, and Mute moves no button"
+    with Speaker = Listener {} {
+  set_time_limit(120s)
+  (has_touch_screen, least) = each((false, 32.0), (true, 44.0))
+  sizes = window_sizes[..] + phones_on_their_sides[..] + [(800, 600), (1366, 650)]
+  tab = open_blank_tab()
+  if has_touch_screen { tab.add_touch_screen() }
+  tab.visit(each("/?jam=5&freed=cvxzbhfsagdtyeqwup", "/?freed=cvxzbhfsagdtyeqwur"))
+  tab.set_frame_rate(4)
+  var places = List<List<BoundingBox>>()
+  for is_awake in [false, true] {
+    if is_awake { tab.press("r") }
+    for at, (width, height) in sizes {
+      tab.resize(width, height)
+      buttons = tab.bounding_boxes(css(".tools > button"))
+      words = tab.bounding_boxes(css("h1, .gauge, .ending")) + overlays(tab)
+      expect_clear(buttons, words + waters(tab, stage.for_window(width, height)))
+      for box in buttons {
+        expect box.width >= min(least, F64(width) / 10.0) and box.height >= least
+        expect box.x + box.width <= F64(width) and box.y >= 0.0
+      }
+
+      if is_awake { expect buttons[1..] == places[at] } else { places.push(buttons) }
+    }
+  }
+}
