@@ -29,7 +29,8 @@ It's written in Stet, whose pages are experimental. It has been tried only in Ch
 
 A hint says how to play. A whole jam always shows it. Any other shows it while a trunk is wedged,
 until you've freed one since the page loaded. The hint, the sound button and any notice keep clear
-of the trunks: beside the eddy in a wide window, and below it in a narrow one.
+of the trunks: beside the eddy in a wide window, and below it in a narrow one. So does the
+toolbar, which lies above the jam, or wraps to fit beside it in a low, wide window.
 
 A trunk bears its own weight, and an even share of the load of each trunk that lodged across it
 later. One with nothing left to lean on runs aground on a rock, so nothing ever collapses.
@@ -97,6 +98,8 @@ freeing can retune distant trunks.
   Enter and Space neither wait nor start the wait.
 - Nothing is saved on the device. A tune is kept by its link, so going Back and then pressing
   "New jam" loses a tune whose link wasn't copied.
+- A small window that's nearly square, such as 600 by 540, has no room for the toolbar above the jam
+  or beside it. A button may lie over the end of a trunk there, though the trunk shows through.
 - Keys play at full strength. Only a slow pointer or finger plays softly.
 
 Sent links must keep their tunes, so the first three can't change, and nor can the water's pushes.
@@ -198,9 +201,10 @@ These are only tested:
   level in a status for screen readers.
 - **The layout.** That the gauge, the sound button, the notice, the hint and the score keep clear of
   each other and of the trunks, at eleven window sizes. That a full score's names stay apart, at
-  six, and that the gauge's buttons are at least 44 pixels each way, at four. Other sizes and other
-  fonts may fit less well. site/test/ending.py checks from pictures that no streak touches the
-  ending's words, at six sizes and each level that has streaks.
+  six, and that the gauge's buttons are at least 44 pixels each way, at four. That the toolbar keeps
+  its size, and keeps clear of all those and of anywhere that a trunk could be, at nineteen. Other
+  sizes and other fonts may fit less well. site/test/ending.py checks from pictures that no streak
+  touches the ending's words, at six sizes and each level that has streaks.
 - When the hint shows.
 - That the eddy pauses in a hidden tab, and moves on by at most one beat when the tab comes back.
 - That a trunk meets the stone as it sounds, and is never first heard before one freed earlier.

@@ -49,14 +49,34 @@ main { --footer-room: max(0px, 11rem - 12vh) }
 .river > svg * { pointer-events: none }
 .river.over-trunk { cursor: pointer }
 
+/* The wide stage is 1120 by 920, and no jam has ink within 58 of its top, or beyond 534 to the
+   right of its middle. The header rises as far as it must to stay above that. */
 main > header {
+  --painting: calc(100dvh - var(--footer-room));
+  --above-jam: max(58 / 920 * var(--painting), var(--painting) / 2 - (460 - 58) / 1120 * 100vw);
+  --beside-jam: calc(50vw - 534 / 920 * var(--painting));
+  --top: clamp(0.5rem, 2.4vmin, 1.5rem);
+  --side: clamp(0.75rem, 3.6vmin, 2rem);
+
   position: absolute;
   inset: 0 0 auto;
   display: flex;
-  align-items: center;
+  align-items: start;
   justify-content: space-between;
-  padding: clamp(0.5rem, 2.4vmin, 1.5rem) clamp(0.75rem, 3.6vmin, 2rem);
+  padding: clamp(0px, var(--above-jam) - var(--control-height), var(--top)) var(--side) 0;
   pointer-events: none;
+}
+
+main > header > :first-child { min-width: 0; min-height: var(--control-height); align-content: center }
+
+/* A low, wide window has no room above the jam, so the toolbar wraps to fit beside it. */
+@media (min-aspect-ratio: 4 / 3) and (max-height: 44em) {
+  header > .tools { flex-wrap: wrap; max-width: calc(var(--beside-jam) - var(--side)) }
+
+  /* It needn't rise there, unless it's squeezed into one column, which could reach the hint. */
+  @media (min-aspect-ratio: 8 / 5) {
+    main > header { padding-top: var(--top) }
+  }
 }
 
 h1 {

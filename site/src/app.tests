@@ -238,7 +238,7 @@ test "the toolbar covers no words and nowhere that a trunk could be, and Mute mo
       words = tab.bounding_boxes(css("h1, .gauge, .ending")) + overlays(tab)
       expect_clear(buttons, words + waters(tab, stage.for_window(width, height)))
       for box in buttons {
-        expect box.width >= min(least, F64(width) / 10.0) and box.height >= least
+        expect box.width >= min(least, F64(width / 10)) and box.height >= least
         expect box.x + box.width <= F64(width) and box.y >= 0.0
       }
 

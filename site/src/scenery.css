@@ -2,7 +2,7 @@
    still be run for every frame, which is far too slow without a GPU. */
 .scenery { will-change: transform }
 
-/* The ending's clearing goes between this and the river. */
+/* The toolbar's and the ending's clearings go between this and the river. */
 .scenery { z-index: -2 }
 
 .mist {
