@@ -1,0 +1,94 @@
+#!/usr/bin/env -S python3 -B
+"""Looks at the page in high-contrast themes, which a page test can't turn on."""
+import json
+import os
+import unittest
+
+from studio.chromium import Tab, open_browser
+
+THEMES = ["dark", "light"]
+
+# The eddy gets no frames, and whatever else moves is put at its end, or else at its start.
+STILL = """document.getAnimations().forEach(motion => {
+  if (motion.effect.getTiming().iterations < Infinity) return motion.finish()
+  motion.pause()
+  motion.currentTime = 0
+})"""
+
+# The luminance of each of a picture's pixels, as WCAG defines it.
+LUMINANCES = """async picture => {
+  const image = await createImageBitmap(new Blob([Uint8Array.fromBase64(picture)]))
+  const canvas = new OffscreenCanvas(image.width, image.height).getContext("2d")
+  canvas.drawImage(image, 0, 0)
+  const { data } = canvas.getImageData(0, 0, image.width, image.height)
+  const linear = byte => (byte <= 10 ? byte / 3295 : ((byte / 255 + 0.055) / 1.055) ** 2.4)
+  return Array.from({ length: data.length / 4 }, (_, pixel) => [0.2126, 0.7152, 0.0722]
+    .reduce((sum, weight, channel) => sum + weight * linear(data[4 * pixel + channel]), 0))
+}"""
+
+
+def contrast(a, b):
+    return (max(a, b) + 0.05) / (min(a, b) + 0.05)
+
+
+class Contrast(unittest.TestCase):
+    @classmethod
+    def setUpClass(cls):
+        cls.browser = cls.enterClassContext(open_browser(os.environ["SITE"]))
+
+    def open(self, address, width=1280, height=800):
+        self.tab = Tab(self.browser, address)
+        self.addCleanup(self.tab.call, "Page.close")
+        window = {"width": width, "height": height, "deviceScaleFactor": 1, "mobile": False}
+        self.tab.call("Emulation.setDeviceMetricsOverride", **window)
+
+    def set_theme(self, theme):
+        features = {"forced-colors": "active", "prefers-color-scheme": theme} if theme else {}
+        features = [{"name": name, "value": value} for name, value in features.items()]
+        self.tab.call("Emulation.setEmulatedMedia", features=features)
+
+        # This waits for the page to be drawn again.
+        self.tab.call("Page.captureScreenshot")
+        self.tab.evaluate(STILL)
+
+    def hide(self, selector):
+        """Hides just these elements, and shows any that were hidden before."""
+        rule = f"{selector} {{ visibility: hidden; transition: none }}"
+        self.tab.evaluate(f"""document.adoptedStyleSheets = [new CSSStyleSheet()]
+            document.adoptedStyleSheets[0].replaceSync({json.dumps(rule)})""")
+
+    def box_of(self, selector):
+        return self.tab.evaluate(
+            f"document.querySelector({json.dumps(selector)}).getBoundingClientRect().toJSON()"
+        )
+
+    def pixels_in(self, box):
+        clip = {part: box[part] for part in ["x", "y", "width", "height"]}
+        picture = self.tab.call("Page.captureScreenshot", clip={**clip, "scale": 1})["data"]
+        return self.tab.evaluate(f"({LUMINANCES})('{picture}')")
+
+    def ink_of(self, selector, part=""):
+        """The most that showing an element changes any pixel, as a ratio of contrast."""
+        box = self.box_of(selector)
+        self.hide(selector + part)
+        without = self.pixels_in(box)
+        self.hide("nothing")
+        return max(map(contrast, without, self.pixels_in(box)))
+
+    def test_the_trunks_the_streaks_and_the_notes_lines_stand_out(self):
+        self.open("/?jam=5&water=2&freed=tq")
+        for theme in THEMES:
+            with self.subTest(theme):
+                self.set_theme(theme)
+                for letter in "crtq":
+                    self.assertGreater(self.ink_of(f"[data-letter={letter}]"), 1.5)
+                self.assertGreater(self.ink_of(".streaks"), 1.5)
+                heavy, light = (self.ink_of(f"[data-letter={letter}]") for letter in "cr")
+                self.assertGreater(heavy, 2 * light)
+                for note in [1, 2]:
+                    line = self.ink_of(f".score li:nth-child({note}) button", "::after")
+                    self.assertGreater(line, 3)
+
+
+if __name__ == "__main__":
+    unittest.main()
