@@ -1,12 +1,33 @@
 #!/usr/bin/env -S python3 -B
 """Looks at the page in high-contrast themes, which a page test can't turn on."""
+import itertools
 import json
 import os
+import statistics
 import unittest
 
 from studio.chromium import Tab, open_browser
 
 THEMES = ["dark", "light"]
+
+# Between them, these show every part of the painting, and every word and button that lies on it.
+SCENES = [
+    ("/?jam=5&water=2&freed=tqp", 1280, 800),
+    ("/?jam=77", 568, 320),
+    ("/?water=3&freed=cvxzbhfsagdtyeqwur", 360, 640),
+]
+
+# The box of each line of words and each icon, by name. A disabled button is meant to be faint.
+WORDS = """[...document.querySelectorAll("main :is(h1, h2, p, button:enabled)")].flatMap(element => {
+  const texts = [...element.childNodes].filter(node => node.data?.trim()).flatMap(node => {
+    const range = new Range()
+    range.selectNode(node)
+    return [...range.getClientRects()]
+  })
+  const icons = [...element.querySelectorAll("svg")].map(icon => icon.getBoundingClientRect())
+  return [...texts, ...icons].filter(box => box.width > 5)
+    .map(box => [element.ariaLabel ?? element.textContent, box.toJSON()])
+})"""
 
 # The eddy gets no frames, and whatever else moves is put at its end, or else at its start.
 STILL = """document.getAnimations().forEach(motion => {
@@ -88,6 +109,50 @@ class Contrast(unittest.TestCase):
                 for note in [1, 2]:
                     line = self.ink_of(f".score li:nth-child({note}) button", "::after")
                     self.assertGreater(line, 3)
+
+    def test_the_painting_is_the_same_in_every_theme(self):
+        for scene in SCENES:
+            self.open(*scene)
+            self.hide("header, footer, .gauge, .ending > *")
+            pictures = {}
+            for theme in [None, *THEMES]:
+                self.set_theme(theme)
+                pictures[theme] = self.tab.call("Page.captureScreenshot")["data"]
+            with self.subTest(scene):
+                self.assertEqual([it for it in THEMES if pictures[it] != pictures[None]], [])
+
+    def test_every_word_and_icon_stands_out_from_its_ground(self):
+        for scene, theme in itertools.product(SCENES, THEMES):
+            self.open(*scene)
+            self.tab.press("c")
+            self.set_theme(theme)
+            words = self.tab.evaluate(WORDS)
+            self.assertGreater(len(words), 10)
+            for name, box in words:
+                with self.subTest(name, scene=scene, theme=theme):
+                    pixels = self.pixels_in(box)
+                    ground = statistics.median(pixels)
+                    self.assertGreater(max(contrast(ground, pixel) for pixel in pixels), 4.5)
+
+    def test_the_focus_shows_on_every_button(self):
+        for theme in THEMES:
+            self.open("/?jam=5&water=2&freed=tqp")
+            self.set_theme(theme)
+            self.hide("[role=tooltip]")
+            self.tab.evaluate("window.buttons = document.querySelectorAll('main button')")
+            for at in range(self.tab.evaluate("buttons.length")):
+                box = self.tab.evaluate(f"buttons[{at}].getBoundingClientRect().toJSON()")
+                around = {"x": box["x"] - 5, "y": box["y"] - 5}
+                around |= {"width": box["width"] + 10, "height": box["height"] + 10}
+                before = self.pixels_in(around)
+                self.tab.evaluate(f"buttons[{at}].focus({{ focusVisible: true }}); {STILL}")
+                changes = map(contrast, before, self.pixels_in(around))
+                self.tab.evaluate(f"buttons[{at}].blur(); {STILL}")
+
+                # That's a ring of at least one pixel, all the way round.
+                with self.subTest(at=at, theme=theme):
+                    ring = sum(change > 3 for change in changes)
+                    self.assertGreater(ring, 2 * (box["width"] + box["height"]))
 
 
 if __name__ == "__main__":
