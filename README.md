@@ -32,6 +32,9 @@ until you've freed one since the page loaded. The hint, the sound button and any
 of the trunks: beside the eddy in a wide window, and below it in a narrow one. So does the
 toolbar, which lies above the jam, or wraps to fit beside it in a low, wide window.
 
+In a high-contrast theme, the words and buttons take the theme's colors. The painting stays black
+ink on white paper, since its shades are the loads.
+
 A trunk bears its own weight, and an even share of the load of each trunk that lodged across it
 later. One with nothing left to lean on runs aground on a rock, so nothing ever collapses.
 
@@ -205,6 +208,9 @@ These are only tested:
   its size, and keeps clear of all those and of anywhere that a trunk could be, at nineteen. Other
   sizes and other fonts may fit less well. site/test/ending.py checks from pictures that no streak
   touches the ending's words, at six sizes and each level that has streaks.
+- **High contrast.** site/test/contrast.py checks from pictures that Chromium's dark and light forced
+  colors leave the painting as it is, and that the words, the icons, the notes' lines and the focus
+  stand out. No real system's theme has been tried.
 - When the hint shows.
 - That the eddy pauses in a hidden tab, and moves on by at most one beat when the tab comes back.
 - That a trunk meets the stone as it sounds, and is never first heard before one freed earlier.

@@ -133,6 +133,18 @@ main > footer {
   main:not(.has-typed) .for-keyboard { display: none; visibility: hidden }
 }
 
+/* A high-contrast theme colors the words and the buttons, each on a ground of its own. The painting
+   keeps its paper, since its shades of ink are the loads. */
+@media (forced-colors: active) {
+  main, .tools::before, .ending::before { forced-color-adjust: none }
+  main > :is(header, footer, .gauge, .ending) { forced-color-adjust: auto }
+  main :is(h1, h2, p, li, .tools > button) { background-color: Canvas }
+  h1, .ending > :is(h2, p) { outline: 3px solid Canvas }
+
+  /* The theme's ring might not show on paper. */
+  main button:focus-visible { outline-offset: -4px }
+}
+
 dialog::backdrop { background: rgb(251 250 246 / 0.6) }
 
 /* A toast may hold a long link. */

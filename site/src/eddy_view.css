@@ -49,3 +49,10 @@
   height: 2px;
   background: linear-gradient(90deg, currentColor, transparent);
 }
+
+/* A note is too small to hold the ring of focus, so its ground reaches out to take it. */
+@media (forced-colors: active) {
+  .score li { outline: 3px solid Canvas }
+  .score button { position: relative }
+  .score button::after { background: CanvasText }
+}

@@ -44,7 +44,7 @@
 .gauge [aria-pressed="true"] { background: var(--soft-ink); color: var(--paper) }
 
 @media (forced-colors: active) {
-  .gauge [aria-pressed="true"] { text-decoration: underline }
+  .gauge [aria-pressed="true"] { text-decoration: underline; outline-color: currentColor }
 }
 
 /* The tall stage's jam ends a little higher. */
