@@ -90,6 +90,21 @@ test "a note that's pressed as it sounds costs the next ones no knock" {
   expect heard(:knock) == ["A4", "E3", "C3"]
 }
 
+test "a press costs a trunk that's still drifting down no knock" {
+  set_time_limit(120s)
+  tab = open_tab("/?jam=5&freed=tq")
+  tab.set_frame_rate(20)
+  tab.click("Turn the sound on")
+  expect becomes_true(1s, () => heard(:knock) == ["A4", "E3"])
+  wait(2800ms)
+  tab.key_down("h")
+  expect becomes_true(4s, () => score(tab) == "A4 E3 C3")
+  tab.click(note("Q, E3"))
+  wait(5s)
+  expect heard(:knock)[2..] == ["A4", "C3"]
+  expect circuit_from("A4") == "A4 - C3" + " -".repeat(29)
+}
+
 test "a trunk that's put back as it drifts never knocks, even if its key is still down" {
   set_time_limit(120s)
   tab = open_tab("/?jam=5")
