@@ -77,6 +77,33 @@ pub proof fn closing_up_costs_no_trunk_its_turn(current: Current, eddy: Eddy, po
   prove closed.circuit() == 32
 }
 
+// In any circuit in which a trunk would have knocked, it still does, even if it's drifting down.
+pub proof fn closing_up_costs_no_trunk_a_knock(
+  current: Current,
+  eddy: Eddy,
+  position: Int,
+  other: Int,
+  beat: Size,
+) {
+  require 0 <= position < eddy.floaters.size and 0 <= other < eddy.floaters.size
+  require other != position and eddy.circuit() == 32
+  require beat % 32 == eddy.floaters[other].start
+
+  spec clock = closed_up(current, eddy, position).0
+  spec closed = closed_up(current, eddy, position).1
+  spec was = eddy.floaters[other]
+  spec now = closed.floaters[if other > position { other - 1 } else { other }]
+  claim now.trunk == was.trunk and closed.circuit() == 32
+  claim if current.will_knock(was.trunk, beat) {
+    clock.will_knock(now.trunk, beat - was.start + now.start)
+  }
+}
+
+// Whether `advance` has yet to hand out a knock that a trunk has on this beat.
+spec fn Current.will_knock(self, trunk: Int, beat: Int) -> Bool {
+  beat >= @next_beat and @has_arrived(trunk, beat)
+}
+
 fn closed_up(take current: Current, take eddy: Eddy, position: Int) -> (Current, Eddy) {
   require 0 <= position < eddy.floaters.size
 

@@ -72,3 +72,36 @@ test "the clock turns back only to save a turn, and a drifting trunk has as far 
   current.close_up(three_trunks(), 0)
   expect current.beat == beat - turned_back and current.beats_to_go(5) == beats_adrift
 }
+
+type Tune = List<eddy.Beats> where 2 <= it.size <= 10
+
+// Each knock of the next three circuits, as its circuit and its trunk.
+fn coming_knocks(take current: Current, eddy: Eddy) -> List<(Int, Int)> {
+  end = 32 * (current.next_beat / 32 + 3)
+  knocks = current.advance(30.0, eddy).filter(knock => knock.beat < end)
+  knocks.map(knock => (knock.beat / 32, knock.floater.trunk))
+}
+
+test "whenever trunks came loose, the same ones knock in each circuit after others have left" (
+  tune: Tune,
+  waits: (u8, u8, u8),
+  picks: (u8, u8),
+) {
+  var eddy = Eddy(), current = Current()
+  for trunk, beats in tune {
+    if trunk == tune.size - 2 { _ = current.advance(F64(waits.0) / 30.0, eddy) }
+    if trunk == tune.size - 1 { _ = current.advance(F64(waits.1) / 100.0, eddy) }
+    if trunk >= tune.size - 2 { current.launch(trunk) }
+    eddy.add(trunk, :c4, beats)
+  }
+
+  _ = current.advance(F64(waits.2) / 100.0, eddy)
+  var expected = coming_knocks(current, eddy)
+  for pick in [picks.0, picks.1] {
+    position = Int(pick) % eddy.floaters.size
+    expected.retain(((_, trunk)) => trunk != eddy.floaters[position].trunk)
+    current.close_up(eddy, position)
+    eddy.remove(position)
+    expect coming_knocks(current, eddy) == expected
+  }
+}
