@@ -55,7 +55,8 @@ though freeing Y alone would have given A3. It costs a new part in some links, `
   the wedged trunks whose notes change slide. If it's freed again, it joins the end of the tune.
 - The other freed trunks keep their notes, shades and order, and the later ones close up. None loses
   its turn: if the next to knock would be carried past the stone, the eddy turns back to meet it, by
-  three beats at most.
+  three beats at most. A trunk that's still drifting down hurries, if its beat would otherwise come
+  round before it has arrived.
 - The water stays at its level, and a hold on another trunk carries on. A hold on the same trunk
   ends, or a key that was still down would free it again.
 - Each press is one step for Back.
@@ -162,7 +163,7 @@ are in site/src.
 | What a link is meant to carry is enough to rebuild the same tune, whatever has been put back. A trunk's load is listed just when the order and levels wouldn't give it. | jam.stet |
 | Each trunk in the eddy has exactly one beat in every circuit, in the order they were freed. The first is on the first beat, and each follows the one before by that one's length in beats, even after one has left. A circuit is 32 beats for any tune that fits. | eddy.stet |
 | The eddy's clock hands out each knock that's due once, in order, and none for a trunk that's still drifting down. Once all have arrived they take turns in the order they were freed, however the frames fall. | current.stet |
-| Putting a trunk back costs no other its turn, and sets the count of beats back by no more than that trunk's length. This is proved for a tune that fits the circuit, and only for trunks that have reached the eddy. One that's still drifting down can miss a circuit (see REVIEWS.md). | current.stet |
+| Putting a trunk back costs no other a knock, whether it's circling or still drifting down: it knocks in every circuit in which it would have. The count of beats goes back by no more than the length of the trunk that left. This is proved for a tune that fits the circuit. | current.stet |
 | A link's jam is called damaged just when it's given and isn't a whole number from 0 to 4,294,967,295. It's then read as the first jam, at Low, with nothing freed. Otherwise it's read as the number given, or as the first jam if there's none. | address.stet |
 | A link that isn't called damaged is read as exactly the trunks that its letters spell, in order. Letters that are each a trunk's, with no repeat, are never called damaged. | address.stet |
 | A link that isn't called damaged is read as exactly the water and levels that its digits give, or as Low where a part is left out. A `water` of one digit from 0 to 3 is never called damaged, and nor is a `levels` with one for each letter. A link with no `loads` is read as giving none. | address.stet |
@@ -197,8 +198,9 @@ These are only tested:
   water, loads and tune. The notice is put in an alert after the page has loaded, but no real screen
   reader has been tried.
 - **Pressing a note.** That one press by pointer, finger or key puts back one trunk, what rings and
-  slides, which holds carry on, what Back restores, and the tooltip. That a trunk that's drifting
-  down keeps its time when the eddy turns back.
+  slides, which holds carry on, what Back restores, and the tooltip. The half-second wait, and that
+  a press stays with its note however the score moves. That a trunk that's drifting down keeps its
+  time unless it has to hurry, then goes on from where it is, and gains no knock.
 - **Changing the water.** The gauge and the arrow keys, holds that carry on, what Back restores, and
   that the page starts no stale slide when changes and freeings come quickly. The gauge names its
   level in a status for screen readers.

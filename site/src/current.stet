@@ -7,13 +7,17 @@ pub const beats_adrift = 10.0
 // Knocks are handed out a little early, so that they sound on time even when a frame is late.
 const beats_of_notice = 0.3
 
-// `arrivals` has the time at which each trunk reaches the eddy. One that isn't listed was there
-// from the start.
+// `arrival` is when a trunk reaches the eddy, and `beats` is how long the whole way takes at its
+// pace.
+data Drift { arrival: F64, beats: F64 = beats_adrift }
+
+// A trunk that has no drift was in the eddy from the start.
 pub type Current {
   pub readonly beat: F64 = -1.0,
   next_beat: Int = 0,
-  arrivals: Map<Int, F64> = Map(),
+  drifts: Map<Int, Drift> = Map(),
 }
+  claim @next_beat >= 0
 
 // `delay` is the seconds until its beat.
 pub data Knock { floater: Floater, beat: Int, delay: F64 }
@@ -25,18 +29,19 @@ pub fn Current.for_first_trunk() -> Current { Current { beat: -beats_adrift } }
 
 pub fn Current.launch(edit self, trunk: Int) {
   // The tune that's playing isn't disturbed.
-  claim identical(self, Current { ..old self, arrivals: @arrivals })
+  claim identical(self, Current { ..old self, drifts: @drifts })
   claim every other: Int {
-    other == trunk or identical(@arrivals.get(other), old @arrivals.get(other))
+    other == trunk or identical(@drifts.get(other), old @drifts.get(other))
   }
 
-  claim identical(@arrivals.get(trunk), some(@beat + beats_adrift))
+  claim identical(@drifts.get(trunk), some(Drift { arrival: @beat + beats_adrift }))
 
-  @arrivals[trunk] = @beat + beats_adrift
+  @drifts[trunk] = Drift { arrival: @beat + beats_adrift }
 }
 
 // Call this just before the trunk at `position` leaves the eddy. Closing up could carry the next to
-// knock past the stone unheard, so the clock then turns back to meet it.
+// knock past the stone unheard, so the clock then turns back to meet it. It could also bring a
+// drifting trunk's beat round before it has arrived, so that trunk then hurries.
 pub fn Current.close_up(edit self, eddy: Eddy, position: Int) {
   require 0 <= position < eddy.floaters.size
 
@@ -50,17 +55,104 @@ pub fn Current.close_up(edit self, eddy: Eddy, position: Int) {
       or (new_start >= @next_beat.floor_mod(eddy.circuit())) == (floater.start >= old_place)
   }
 
+  claim @next_beat.floor_div(eddy.circuit()) == (old @next_beat).floor_div(eddy.circuit())
+
+  // A trunk that would have arrived in time for a knock still does.
+  spec before = old self
+  claim every at in 0..eddy.floaters.size { @is_in_time(before, eddy, position, at) }
+
   gone = eddy.floaters[position]
-  place = @next_beat.floor_mod(eddy.circuit())
-  if place <= gone.start { return }
-  next = eddy.floaters.first_where(floater => floater.start >= place) else return
-  overshoot = place - (next.start - gone.beats)
-  if overshoot <= 0 { return }
+  overshoot = @overshoot(eddy, gone)
+  @beat -= F64(overshoot)
+  for at, floater in eddy.floaters {
+    invariant every done in 0..at { @is_in_time(before, eddy, position, done) }
+    invariant every trunk: Int {
+      every beat: Int {
+        if before.has_arrived(trunk, beat) { @has_arrived(trunk, beat) }
+      }
+    }
+
+    edit drift = @drifts.get(floater.trunk) else continue
+    sooner = if at > position { gone.beats } else { 0 }
+    knock = drift.first_knock(floater, @next_beat, eddy.circuit())
+    drift.keep_time(overshoot, knock - sooner, @beat)
+    prove @is_in_time(before, eddy, position, at)
+  }
 
   @next_beat -= overshoot
-  prove @next_beat.floor_mod(eddy.circuit()) == next.start - gone.beats
-  @beat -= F64(overshoot)
-  for _, edit arrival in @arrivals { arrival -= F64(overshoot) }
+}
+
+// Whether the trunk at `at` arrives by each knock that it had `before` the one at `position` left.
+spec fn Current.is_in_time(self, before: Current, eddy: Eddy, position: Int, at: Int) -> Bool {
+  require 0 <= position < eddy.floaters.size and 0 <= at < eddy.floaters.size
+
+  Floater { trunk, start, .. } = eddy.floaters[at]
+  sooner = if at > position { eddy.floaters[position].beats } else { 0 }
+  every beat: Size {
+    if eddy.circuit() == 32 and beat % 32 == start and before.will_knock(trunk, beat) {
+      @has_arrived(trunk, beat - sooner)
+    }
+  }
+}
+
+// How many beats past the stone the next trunk to knock would be carried, if `gone` left.
+fn Current.overshoot(self, eddy: Eddy, gone: Floater) -> Int {
+  require eddy.floaters.has(gone)
+
+  claim 0 <= result <= gone.beats and result <= @next_beat.floor_mod(eddy.circuit())
+
+  place = @next_beat.floor_mod(eddy.circuit())
+  if place <= gone.start { return 0 }
+  next = eddy.floaters.first_where(floater => floater.start >= place) else return 0
+  max(place - (next.start - gone.beats), 0)
+}
+
+// The first of a trunk's beats, on `from` or after it, by which it has arrived.
+fn Drift.first_knock(self, floater: Floater, from: Int, circuit: Int) -> Int {
+  require circuit > 0
+
+  claim result >= from
+  claim every other: Int {
+    if circuit == 32 and other >= from and other.floor_mod(32) == floater.start {
+      result <= other or F64(other) < @arrival
+    }
+  }
+
+  var beat = from + (floater.start - from).floor_mod(circuit)
+  while F64(beat) < @arrival {
+    invariant if circuit == 32 { beat.floor_mod(32) == floater.start.floor_mod(32) }
+    invariant every other: Int {
+      if circuit == 32 and other >= from and other.floor_mod(32) == floater.start {
+        beat <= other or F64(other) < @arrival
+      }
+    }
+
+    beat += circuit
+  }
+
+  beat
+}
+
+// Follows a clock that has just turned back to `now`. If it would then be late for `deadline`, it
+// goes on from where it is at a quicker pace.
+fn Drift.keep_time(edit self, turned_back: Int, deadline: Int, now: F64) {
+  require 0 <= turned_back <= 3
+
+  claim every beat: Int {
+    if old @arrival <= F64(beat) { @arrival <= F64(beat) }
+  }
+
+  claim every beat: Int {
+    if -3 <= deadline <= beat <= Size.largest() and not old @arrival.is_nan() {
+      @arrival <= F64(beat)
+    }
+  }
+
+  @arrival -= F64(turned_back)
+  if @arrival > F64(deadline) {
+    @beats *= (F64(deadline) - now) / (@arrival - now)
+    @arrival = F64(deadline)
+  }
 }
 
 // The trunk that was next to knock still is. If that's the one that left, it's the one behind it.
@@ -113,11 +205,17 @@ fn closed_up(take current: Current, take eddy: Eddy, position: Int) -> (Current,
 }
 
 pub fn Current.beats_to_go(self, trunk: Int) -> F64 {
-  max((@arrivals.get(trunk) else @beat) - @beat, 0.0)
+  max((@drifts.get(trunk)?.arrival else @beat) - @beat, 0.0)
+}
+
+// How much of its way to the eddy a trunk has come, from 0 to 1.
+pub fn Current.progress(self, trunk: Int) -> F64 {
+  drift = @drifts.get(trunk) else return 1.0
+  1.0 - @beats_to_go(trunk) / drift.beats
 }
 
 spec fn Current.has_arrived(self, trunk: Int, beat: Int) -> Bool {
-  if @arrivals.get(trunk) is some(arrival) { arrival <= F64(beat) } else { true }
+  if @drifts.get(trunk) is some(drift) { drift.arrival <= F64(beat) } else { true }
 }
 
 pub fn Current.advance(edit self, seconds: F64, eddy: Eddy) -> List<Knock> {
@@ -127,7 +225,7 @@ pub fn Current.advance(edit self, seconds: F64, eddy: Eddy) -> List<Knock> {
   // It deals with every beat that has come due, and no others. The next call goes on from there.
   claim @next_beat >= old @next_beat and not (F64(@next_beat) <= @beat + beats_of_notice)
   claim every beat in old @next_beat..@next_beat { F64(beat) <= @beat + beats_of_notice }
-  claim identical(@arrivals, old @arrivals)
+  claim identical(@drifts, old @drifts)
 
   // A trunk knocks only on its own beat, and only once it has reached the eddy.
   claim every knock in result {
@@ -180,7 +278,7 @@ pub fn Current.advance(edit self, seconds: F64, eddy: Eddy) -> List<Knock> {
     proof the_turn_passes_with_each_knock(eddy, @next_beat)
     due = F64(@next_beat)
     if eddy.knock_on(@next_beat) is some(floater)
-        and (@arrivals.get(floater.trunk) else due) <= due {
+        and (@drifts.get(floater.trunk)?.arrival else due) <= due {
       knocks.push(Knock {
         floater,
         beat: @next_beat,

@@ -73,6 +73,17 @@ test "the clock turns back only to save a turn, and a drifting trunk has as far 
   expect current.beat == beat - turned_back and current.beats_to_go(5) == beats_adrift
 }
 
+// Launched on beat 25.5, the last trunk would arrive on 35.5, in time for 36. Its beat becomes 34.
+test "a trunk that has to hurry goes on from where it is, and arrives as it knocks" {
+  var current = Current()
+  _ = current.advance(26.5 * seconds_in_a_beat, three_trunks())
+  current.launch(5)
+  _ = current.advance(2.5 * seconds_in_a_beat, three_trunks())
+  expect current.progress(5) == 0.25
+  current.close_up(three_trunks(), 0)
+  expect current.progress(5) == 0.25 and current.beats_to_go(5) == 6.0
+}
+
 type Tune = List<eddy.Beats> where 2 <= it.size <= 10
 
 // Each knock of the next three circuits, as its circuit and its trunk.

@@ -1,6 +1,6 @@
 // Where a freed trunk lies, as it drifts down and then circles.
 import math { pi, tau }
-import ./current { Current, beats_adrift }
+import ./current { Current }
 import ./eddy { Floater }
 import ./geometry { Line, Point, ease, line_through, mix, toward }
 import ./stage { Stage }
@@ -31,7 +31,7 @@ pub fn line_of(
   // Turning by way of the angle that it will arrive at keeps it from changing its mind halfway.
   arrival = spoke(stage, floater, current.beat + to_go, circuit).angle()
   turn = shortest(arrival - wedged.angle()) + shortest(berth.angle() - arrival)
-  progress = ease(1.0 - to_go / beats_adrift)
+  progress = ease(current.progress(floater.trunk))
   line_through(
     Line(wedged.at(0.5), berth.at(0.5)).at(progress),
     wedged.angle() + turn * progress,
