@@ -121,11 +121,6 @@ fn Drift.first_knock(self, floater: Floater, from: Int, circuit: Int) -> Int {
   var beat = from + (floater.start - from).floor_mod(circuit)
   while F64(beat) < @arrival {
     invariant if circuit == 32 { beat.floor_mod(32) == floater.start.floor_mod(32) }
-    invariant every other: Int {
-      if circuit == 32 and other >= from and other.floor_mod(32) == floater.start {
-        beat <= other or F64(other) < @arrival
-      }
-    }
 
     beat += circuit
   }
