@@ -40,9 +40,9 @@ later. One with nothing left to lean on runs aground on a rock, so nothing ever 
 
 ## Putting a trunk back
 
-**A question for the owner:** should the later notes stay as they are? Here they do, since a freed
-trunk knocks its last note. On jam 5, freeing U and then Y scores E3, D3. Putting U back leaves D3,
-though freeing Y alone would have given A3. It costs a new part in some links, `loads` (see Links).
+The later notes stay as they are, since a freed trunk knocks its last note. On jam 5, freeing U and
+then Y scores E3, D3. Putting U back leaves D3, though freeing Y alone would have given A3. Such a
+tune's link has a part called `loads` (see Links).
 
 - Each note in the score is a button, named as in "Put back trunk Q, E3". One press, by pointer,
   finger, Enter or Space, puts back one trunk, however long it's held. The focus then goes to the
@@ -101,7 +101,11 @@ freeing can retune distant trunks.
   such a press put a trunk back. The notes close up under the hand, so a double tap would take two.
   Enter and Space neither wait nor start the wait.
 - Nothing is saved on the device. A tune is kept by its link, so going Back and then pressing
-  "New jam" loses a tune whose link wasn't copied.
+  "New jam" or a note loses what was ahead, unless its link was copied.
+- The ten untouched jams are counted even if Back is pressed between them, so the next "New jam" can
+  replace the jam that was left.
+- A changed digit in `loads` changes the tune with no notice.
+- A window under 320 pixels wide may cut things off, and at 568 by 320 a notice covers part of "Low".
 - A small window that's nearly square, such as 600 by 540, has no room for the toolbar above the jam
   or beside it. A button may lie over the end of a trunk there, though the trunk shows through.
 - Keys play at full strength. Only a slow pointer or finger plays softly.

@@ -1,5 +1,8 @@
 # Reviews
 
+Since these reviews, bugs 1 to 3 have been fixed, and so have the double click and the toolbar that
+hid trunks. The owner has kept bug 4 and the other gaps, which README.md gives as limits.
+
 ## 2027-01-08, at 92b2b84
 
 Tried the built page in Chromium, with emulated touch, and logged what it sent to Web Audio:
