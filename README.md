@@ -29,8 +29,8 @@ It's written in Stet, whose pages are experimental. It has been tried only in Ch
 
 A hint says how to play. A whole jam always shows it. Any other shows it while a trunk is wedged,
 until you've freed one since the page loaded. The hint, the sound button and any notice keep clear
-of the trunks: beside the eddy in a wide window, and below it in a narrow one. So does the
-toolbar, which lies above the jam, or wraps to fit beside it in a low, wide window.
+of the trunks: beside the eddy in a wide window, and below it in a narrow one. The toolbar keeps
+clear of them too: it lies above the jam, or wraps to fit beside it in a low, wide window.
 
 In a high-contrast theme, the words and buttons take the theme's colors. The painting stays black
 ink on white paper, since its shades are the loads.
@@ -105,7 +105,8 @@ freeing can retune distant trunks.
 - The ten untouched jams are counted even if Back is pressed between them, so the next "New jam" can
   replace the jam that was left.
 - A changed digit in `loads` changes the tune with no notice.
-- A window under 320 pixels wide may cut things off, and at 568 by 320 a notice covers part of "Low".
+- A window under 320 pixels wide may cut things off, and at 568 by 320 a notice covers part of
+  "Low".
 - A small window that's nearly square, such as 600 by 540, has no room for the toolbar above the jam
   or beside it. A button may lie over the end of a trunk there, though the trunk shows through.
 - Keys play at full strength. Only a slow pointer or finger plays softly.
@@ -214,9 +215,9 @@ These are only tested:
   its size, and keeps clear of all those and of anywhere that a trunk could be, at nineteen. Other
   sizes and other fonts may fit less well. site/test/ending.py checks from pictures that no streak
   touches the ending's words, at six sizes and each level that has streaks.
-- **High contrast.** site/test/contrast.py checks from pictures that Chromium's dark and light forced
-  colors leave the painting as it is, and that the words, the icons, the notes' lines and the focus
-  stand out. No real system's theme has been tried.
+- **High contrast.** site/test/contrast.py checks from pictures that Chromium's dark and light
+  forced colors leave the painting as it is, and that the words, the icons, the notes' lines and the
+  focus stand out. No real system's theme has been tried.
 - When the hint shows.
 - That the eddy pauses in a hidden tab, and moves on by at most one beat when the tab comes back.
 - That a trunk meets the stone as it sounds, and is never first heard before one freed earlier.

@@ -1,4 +1,4 @@
-/* It fills from its right end, so that no button moves when Mute appears, even if it has wrapped. */
+/* It fills from its right end, so that no button moves when Mute appears, even if it wraps. */
 .tools { position: relative; display: flex; flex-direction: row-reverse }
 .tools > button { border-radius: 50% }
 .tools > button:nth-last-of-type(2) { order: 1 }

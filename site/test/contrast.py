@@ -18,7 +18,7 @@ SCENES = [
 ]
 
 # The box of each line of words and each icon, by name. A disabled button is meant to be faint.
-WORDS = """[...document.querySelectorAll("main :is(h1, h2, p, button:enabled)")].flatMap(element => {
+WORDS = """[...document.querySelectorAll("h1, h2, p, button:enabled")].flatMap(element => {
   const texts = [...element.childNodes].filter(node => node.data?.trim()).flatMap(node => {
     const range = new Range()
     range.selectNode(node)
