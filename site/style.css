@@ -67,7 +67,11 @@ main > header {
   pointer-events: none;
 }
 
-main > header > :first-child { min-width: 0; min-height: var(--control-height); align-content: center }
+main > header > :first-child {
+  min-width: 0;
+  min-height: var(--control-height);
+  align-content: center;
+}
 
 /* A low, wide window has no room above the jam, so the toolbar wraps to fit beside it. */
 @media (min-aspect-ratio: 4 / 3) and (max-height: 44em) {
