@@ -283,6 +283,21 @@ test "a link's loads give their trunks' notes, and are copied without damage"
   expect copied_query(tab) == clean
 }
 
+test "a link with four damaged parts has one notice, and is copied without any of the damage"
+    with test_tabs, Speaker = Listener {} {
+  tab = open_tab("/?jam=5&water=9&levels=3x&loads=y204q5&freed=yyt")
+  expect tab.texts(css(".notice p")) == [may_differ]
+  expect tab.texts(css(".gauge [aria-pressed=true]")) == ["Low"] and score(tab) == "D3 D4"
+  expect copied_query(tab) == "?jam=5&levels=30&loads=y204&freed=yt"
+}
+
+test "zeros before a jam's number aren't damage, and aren't copied"
+    with test_tabs, Speaker = Listener {} {
+  tab = open_tab("/?jam=005&freed=t")
+  expect score(tab) == "A4" and notice(tab) == ""
+  expect copied_query(tab) == "?jam=5&freed=t"
+}
+
 test "a load far beyond any jam's is only the top note" with test_tabs {
   tab = open_tab("/?jam=5&loads=y{each(9_007_199_254_740_993, Int.max_value())}&freed=y")
   expect score(tab) == "E5" and tab.attribute(css(".floater"), "opacity") == "1"

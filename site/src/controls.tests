@@ -38,6 +38,17 @@ test "the sound can be muted and brought back" {
   expect Speaker.set_muted.calls.map(call => call.args.is_muted) == [true, false]
 }
 
+test "the page stays muted through everything that would turn the sound on" {
+  tab = open_tab("/?jam=5&freed=tq")
+  for label in ["Turn the sound on", "Mute", "Put back trunk Q, E3"] { tab.click(label) }
+  tab.press("up")
+  expect tab.address() == "/?jam=5&water=1&freed=t"
+  tab.click(role(:button, "New jam"))
+  tab.press("q")
+  expect Speaker.set_muted.calls.map(call => call.args.is_muted) == [true]
+  expect tab.is_visible(role(:button, "Unmute"))
+}
+
 test "starting again empties the eddy, and Back brings the tune back" {
   tab = open_tab("/?freed=uy")
   button = each("Rebuild this jam", "New jam")

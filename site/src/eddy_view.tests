@@ -453,3 +453,24 @@ test "a press doesn't carry over to the jam that Back returns to" {
   presser.lift(tab)
   expect tab.address() == "/?jam=5&freed={all_letters}"
 }
+
+test "Back and Forward retrace a press that leaves a tune with levels and a kept load" {
+  tab = open_tab("/?jam=5&water=2&levels=310&freed=uyt")
+  expect score(tab) == "G3 D3 D4"
+  tab.click(note("U, G3"))
+  pressed = "/?jam=5&water=2&levels=10&loads=y227&freed=yt"
+  expect tab.name_of(trunk_named("u")) == "Trunk U bears 315 kg and sings G3"
+  expect score(tab) == "D3 D4" and tab.address() == pressed
+  tab.back()
+  expect score(tab) == "G3 D3 D4"
+  tab.forward()
+  expect score(tab) == "D3 D4" and tab.address() == pressed and notice(tab) == ""
+}
+
+test "a kept load stays in the link when the trunk that was put back is freed again" {
+  tab = open_tab("/?jam=5&freed=uy")
+  tab.click(note("U, E3"))
+  wait(1s)
+  free(tab, "u")
+  expect score(tab) == "D3 E3" and tab.address() == "/?jam=5&loads=y204&freed=yu"
+}

@@ -1,4 +1,4 @@
-import test_tabs { becomes_true, css, open_tab, wait }
+import test_tabs { becomes_true, css, open_tab, role, wait }
 import ./geometry { Point }
 import ./helpers { Listener, free, heard, letter_place, point_at, trunk_named, water }
 import ./scale { Note }
@@ -88,6 +88,32 @@ test "a hold that's interrupted frees nothing" {
   }
 
   wait(3s)
+  expect tab.count(css(".trunk")) == 18
+}
+
+test "a hold carries on through a resize, unless the window turns from wide to tall" {
+  (width, height, address, left) =
+    each((1024, 768, "/?jam=5&freed=u", 17), (360, 640, "/?jam=5", 18))
+  tab = open_tab("/?jam=5")
+  tab.resize(1280, 800)
+  tab.set_frame_rate(10)
+  tab.key_down("u")
+  wait(1s)
+  tab.resize(width, height)
+  wait(5s)
+  expect tab.address() == address and tab.count(css(".trunk")) == left
+}
+
+test "opening the help ends a hold, which doesn't start again when the help is closed" {
+  tab = open_tab("/?jam=5")
+  tab.set_frame_rate(10)
+  tab.key_down("u")
+  wait(1s)
+  tab.click(role(:button, "How to play"))
+  wait(5s)
+  tab.click("Back to the river")
+  tab.key_repeat("u")
+  wait(5s)
   expect tab.count(css(".trunk")) == 18
 }
 

@@ -97,6 +97,17 @@ test "the eddy pauses while the tab is hidden, and goes on from where it was" {
   expect heard(:knock) == ["E3", "D3", "A2"]
 }
 
+test "the eddy keeps its time when the window turns from wide to tall" {
+  tab = open_tab("/?jam=5&freed=tq")
+  tab.resize(1280, 800)
+  tab.set_frame_rate(20)
+  tab.click("Turn the sound on")
+  expect becomes_true(1s, () => heard(:knock) == ["A4"])
+  tab.resize(360, 640)
+  wait(9s)
+  expect heard(:knock) == ["A4", "E3", "A4", "E3"] and tab.address() == "/?jam=5&freed=tq"
+}
+
 fn swirl_degrees(tab: BrowserTab) -> F64 { transform_of(tab, css("path[transform^=rotate]"))[0] }
 
 test "the water doesn't jump when the first trunk comes loose" {
