@@ -11,6 +11,7 @@ import ./logger_view { LoggerView }
 import ./river
 import ./scenery { Scenery }
 import ./speaker { Speaker, WebAudio }
+import ./viewport
 
 with Speaker = WebAudio {}
 
@@ -22,7 +23,7 @@ view Page() {
     on.keyup={hands.key_up(event)}
     on.pointerup={chimes.wake()}
   >
-    <Scenery stage={river.layout} water={river.log_jam.water}/>
+    <Scenery stage={viewport.layout} water={river.log_jam.water}/>
     <div
       class="river"
       class.over-trunk={hands.is_over_trunk}
@@ -34,7 +35,13 @@ view Page() {
       on.pointerleave={hands.pointer_gone(event)}
       on.pointercancel={hands.pointer_gone(event)}
     >
-      <Layer stage={river.layout} id="river" role="application" aria-label="The river" tabindex="0">
+      <Layer
+        stage={viewport.layout}
+        id="river"
+        role="application"
+        aria-label="The river"
+        tabindex="0"
+      >
         <EddyView/>
         <JamView/>
         <Chimes/>

@@ -6,7 +6,9 @@ import widgets/toasts
 import widgets/tooltips
 import ./address { Damage }
 import ./chimes
+import ./history
 import ./holding
+import ./readings
 import ./river
 
 pub view Toolbar() {
@@ -118,13 +120,13 @@ pub view Notice() {
   }
 
   fn dismiss() {
-    @dismissed_visit = river.visit
+    @dismissed_visit = history.visit
     Window.focus("river")
   }
 
   <div role="alert">
-    if river.damage is some(damage) and @dismissed_visit != river.visit {
-      <div class="notice" key={river.visit}>
+    if river.damage is some(damage) and @dismissed_visit != history.visit {
+      <div class="notice" key={history.visit}>
         <p key={@is_settled}>{warning_for(damage)}</p>
         <button class="ghost icon" aria-label="Dismiss" on.click={dismiss()}>
           <Icon name={icons.x}/>
@@ -151,7 +153,7 @@ pub view Hint() {
 
 pub view Reading() {
   <p class="reading" role="status">
-    if river.last_touched is some(trunk) { {river.describe(trunk)} }
+    if readings.subject is some(trunk) { {readings.describe(trunk)} }
   </p>
 }
 

@@ -7,9 +7,11 @@ import ./hands
 import ./ink { Ink, Rock }
 import ./landscape
 import ./press { Press }
+import ./readings
 import ./river
 import ./scale { Note, darkness }
 import ./tune
+import ./viewport
 import ./whirl
 
 // The notes close up under the hand, so a second tap within this many milliseconds is a stray one.
@@ -19,13 +21,13 @@ const double_tap = 500.0
 var last_press: F64? = none
 
 pub view EddyView() {
-  Point { x, y } = river.layout.eddy_middle
-  radii = river.layout.eddy_radii / 100.0
+  Point { x, y } = viewport.layout.eddy_middle
+  radii = viewport.layout.eddy_radii / 100.0
 
   <g aria-hidden="true">
     <g transform="translate({x} {y}) scale({radii.x} {radii.y})"><Swirl/></g>
     <Rock
-      foot={whirl.in_eddy(river.layout, 0.0, 1.0) + Point(27.0, 14.0)}
+      foot={whirl.in_eddy(viewport.layout, 0.0, 1.0) + Point(27.0, 14.0)}
       width={56.0}
       height={36.0}
       seed={3}
@@ -47,7 +49,8 @@ view Swirl() {
 view FloatingTrunk(floater: Floater) {
   live stroke = river.stroke_of(floater.trunk)
   live wedged = river.line_of(floater.trunk)
-  live line = whirl.line_of(river.layout, floater, @wedged, tune.flow, river.log_jam.eddy.circuit())
+  live line =
+    whirl.line_of(viewport.layout, floater, @wedged, tune.flow, river.log_jam.eddy.circuit())
 
   <g
     class="floater"
@@ -94,7 +97,7 @@ fn height_of(note: Note) -> F64 { 0.09 * F64(Int(note)) }
 view NoteButton(floater: Floater, headroom: F64) {
   // The presses that came down on this note, by their pointers' ids.
   var presses = Map<Int, Press>()
-  live purpose = "Put back trunk {river.name_of(floater.trunk)}"
+  live purpose = "Put back trunk {readings.name_of(floater.trunk)}"
 
   fn come_down(event: PointerEvent) {
     // The mouse events that follow a press would take the focus from the river.

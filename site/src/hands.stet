@@ -6,6 +6,7 @@ import ./level { Level }
 import ./reach { Pointer }
 import ./river
 import ./tune
+import ./viewport
 
 var pointers = Map<Int, Pointer>()
 
@@ -15,7 +16,7 @@ pub live is_over_trunk =
   @pointers.any((_, pointer) => reach.pressed(river.targets, pointer.place) is not none)
 
 fn place_of(event: PointerEvent) -> Point {
-  river.layout.on_paper(Point(event.x, event.y), Point(event.width, event.height))
+  viewport.layout.on_paper(Point(event.x, event.y), Point(event.width, event.height))
 }
 
 fn hand_of(event: PointerEvent) -> Hand {

@@ -1,9 +1,11 @@
 // Keeps track of the trunks that are held, and sends the logger to them.
 import ./frames { Frames }
+import ./history
 import ./logger { Logger }
 import ./reach { Target }
 import ./river
 import ./tune
+import ./viewport
 
 // A press that's shorter than this is only a note.
 const tap_seconds = 0.3
@@ -13,7 +15,7 @@ data Hold { hand: Hand, trunk: Int, seconds: F64 = 0.0 }
 
 // The oldest comes first.
 var holds: List<Hold> = []
-pub var worker = Logger(river.layout.logger_home())
+pub var worker = Logger(viewport.layout.logger_home())
 
 pub fn take_hold(hand: Hand, trunk: Int) {
   let_go(hand)
@@ -43,7 +45,7 @@ task work {
     now = await Window.next_frame()
     seconds = frames.seconds_until(now)
     for edit hold in @holds { hold.seconds += seconds }
-    loose = @worker.work(seconds, longest_held(), river.targets, river.layout.logger_home())
+    loose = @worker.work(seconds, longest_held(), river.targets, viewport.layout.logger_home())
     if loose is some(trunk) {
       tune.launch(trunk)
       river.free(trunk)
@@ -53,10 +55,10 @@ task work {
 
 // A hold mustn't pass to whichever trunk takes its place.
 task start_afresh {
-  restart on river.visit, river.layout
+  restart on history.visit, viewport.layout
 
   let_go_of_all()
-  @worker = Logger(river.layout.logger_home())
+  @worker = Logger(viewport.layout.logger_home())
 }
 
 // A key that's let go in another window is never reported.

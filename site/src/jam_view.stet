@@ -1,8 +1,9 @@
 // Draws the trunks that are still wedged.
 import ./chimes
-import ./ink { Ink, Rock }
 import ./geometry { Point }
 import ./holding
+import ./ink { Ink, Rock }
+import ./readings
 import ./river
 import ./scale { darkness }
 
@@ -29,7 +30,7 @@ view WedgedTrunk(id: Int) {
     class="trunk"
     data-letter={@trunk.letter}
     role="img"
-    aria-label={river.describe(id)}
+    aria-label={readings.describe(id)}
     transform="rotate({@tilt} {@middle.x} {@middle.y})"
     opacity={F64(darkness(@load)) / 100.0}
   >
@@ -52,6 +53,6 @@ view Letter(id: Int) {
 
   <g class="letter for-keyboard" transform="translate({place.x} {place.y})" aria-hidden="true">
     <circle r="9.5"/>
-    <text>{river.name_of(id)}</text>
+    <text>{readings.name_of(id)}</text>
   </g>
 }

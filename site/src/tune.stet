@@ -2,8 +2,10 @@
 import ./chimes
 import ./current { Current }
 import ./frames { Frames }
+import ./history
 import ./river
 import ./speaker { Sound }
+import ./viewport
 import ./whirl
 
 pub var flow = Current()
@@ -21,7 +23,7 @@ pub fn close_up(trunk: Int) {
 }
 
 task start_afresh {
-  restart on river.visit
+  restart on history.visit
 
   @flow = Current()
 }
@@ -34,7 +36,7 @@ task circle {
     now = await Window.next_frame()
     for knock in @flow.advance(frames.seconds_until(now), river.log_jam.eddy) {
       sound = Sound { voice: :knock, note: knock.floater.note, strength: 0.7, delay: knock.delay }
-      chimes.strike(knock.floater.trunk, whirl.in_eddy(river.layout, 0.0, 1.02), sound)
+      chimes.strike(knock.floater.trunk, whirl.in_eddy(viewport.layout, 0.0, 1.02), sound)
     }
   }
 }
