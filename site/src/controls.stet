@@ -8,6 +8,7 @@ import ./address { Damage }
 import ./chimes
 import ./history
 import ./holding
+import ./moves
 import ./readings
 import ./river
 
@@ -23,7 +24,7 @@ pub view Toolbar() {
     <Tool label="Rebuild this jam" disabled={river.is_whole} on.click={rebuild()}>
       <Icon name={icons.rotate_ccw}/>
     </Tool>
-    <Tool label="New jam" on.click={river.find_another()}><Icon name={icons.shuffle}/></Tool>
+    <Tool label="New jam" on.click={moves.find_another()}><Icon name={icons.shuffle}/></Tool>
     <Tool label="Copy a link" on.click={copy_link()}><Icon name={icons.link}/></Tool>
     <Tool
       label="How to play"
@@ -46,7 +47,7 @@ view Tool(label: Str, children: view(), ...button) {
 
 // The button is about to be disabled, and would swallow keys if it kept the focus.
 fn rebuild() {
-  river.rebuild()
+  moves.rebuild()
   Window.focus("river")
 }
 
@@ -138,7 +139,7 @@ pub view Notice() {
 
 // Says what to try next, on a whole jam or to a player who has yet to free a trunk.
 pub view Hint() {
-  if river.is_whole or not (river.has_freed or river.log_jam.is_cleared()) {
+  if river.is_whole or not (moves.has_freed or river.log_jam.is_cleared()) {
     <p class="hint">
       if holding.worker.trunk is none {
         "Brush the trunks"
@@ -162,6 +163,6 @@ pub view Ending() {
     <h2>"Open water"</h2>
     <p>"Only the tune remains."</p>
     <button on.click={copy_link()}>"Copy a link to it"</button>
-    <button on.click={river.find_another()}>"Find another jam"</button>
+    <button on.click={moves.find_another()}>"Find another jam"</button>
   </section>
 }

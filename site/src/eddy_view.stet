@@ -1,16 +1,16 @@
 // Draws the eddy, and the tune that it plays.
 import ./chimes
+import ./circling
 import ./current { Current }
 import ./eddy { Floater }
 import ./geometry { Line, Point }
-import ./hands
 import ./ink { Ink, Rock }
 import ./landscape
+import ./moves
 import ./press { Press }
 import ./readings
 import ./river
 import ./scale { Note, darkness }
-import ./tune
 import ./viewport
 import ./whirl
 
@@ -40,7 +40,7 @@ view Swirl() {
   live lines = landscape.swirl(100.0)
 
   // An empty eddy rests where its first trunk will set it going.
-  live beat = if river.is_whole { Current.for_first_trunk().beat } else { tune.flow.beat }
+  live beat = if river.is_whole { Current.for_first_trunk().beat } else { circling.flow.beat }
   live degrees = 360.0 * @beat / F64(river.log_jam.eddy.circuit())
 
   <path d={@lines} opacity="0.2" transform="rotate({@degrees})"/>
@@ -50,7 +50,7 @@ view FloatingTrunk(floater: Floater) {
   live stroke = river.stroke_of(floater.trunk)
   live wedged = river.line_of(floater.trunk)
   live line =
-    whirl.line_of(viewport.layout, floater, @wedged, tune.flow, river.log_jam.eddy.circuit())
+    whirl.line_of(viewport.layout, floater, @wedged, circling.flow, river.log_jam.eddy.circuit())
 
   <g
     class="floater"
@@ -89,6 +89,13 @@ pub view Score() {
   </ol>
 }
 
+fn put_back(trunk: Int) {
+  moves.make(:put_back(trunk))
+
+  // Its note has gone. If the next one took the focus, a held Enter would press that too.
+  Window.focus("river")
+}
+
 // How far a note sits above the lowest, in ems.
 fn height_of(note: Note) -> F64 { 0.09 * F64(Int(note)) }
 
@@ -110,7 +117,7 @@ view NoteButton(floater: Floater, headroom: F64) {
     press = @presses.swap_remove(event.id) else return
     if event.button != 0 or press.has_slid_off(event) { return }
     @last_press = event.time_stamp
-    hands.put_back(floater.trunk)
+    put_back(floater.trunk)
   }
 
   // A hand's click goes to whichever note is under it by then, so only a key's is taken. Having a
@@ -122,7 +129,7 @@ view NoteButton(floater: Floater, headroom: F64) {
     style.margin-top="{-headroom}em"
     style.padding-top="{headroom}em"
     style.padding-bottom="{height_of(floater.note)}em"
-    on.click={if event.click_count == 0 { hands.put_back(floater.trunk) }}
+    on.click={if event.click_count == 0 { put_back(floater.trunk) }}
     on.pointerdown={come_down(event)}
     on.pointermove={}
     on.pointerup={lift(event)}

@@ -1,5 +1,6 @@
 // The control for the water, which stands in the river like a depth gauge.
 import ./level { Level }
+import ./moves
 import ./river
 
 pub view Gauge() {
@@ -12,8 +13,8 @@ pub view Gauge() {
         class="plain"
         class.underwater={Int(level) < Int(river.log_jam.water)}
         aria-pressed={level == river.log_jam.water}
-        on.click={river.set_water(level)}
-        on.pointerup={if event.touch { river.set_water(level) }}
+        on.click={moves.make(:set_water(level))}
+        on.pointerup={if event.touch { moves.make(:set_water(level)) }}
       >
         {level.label}
       </button>

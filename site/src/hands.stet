@@ -3,9 +3,10 @@ import ./chimes
 import ./geometry { Point }
 import ./holding { Hand }
 import ./level { Level }
+import ./moves
 import ./reach { Pointer }
+import ./ringing
 import ./river
-import ./tune
 import ./viewport
 
 var pointers = Map<Int, Pointer>()
@@ -32,7 +33,7 @@ pub fn pointer_down(event: PointerEvent) {
   @pointers[event.id] = Pointer { place }
   trunk = reach.pressed(river.targets, place) else return
   @pointers[event.id] = Pointer { place, touching: [trunk] }
-  river.ring(trunk, near: place)
+  ringing.ring(trunk, near: place)
   holding.take_hold(hand_of(event), trunk)
 }
 
@@ -48,7 +49,7 @@ pub fn pointer_move(event: PointerEvent) {
   strength = min(0.5 + pointer.place.distance_to(place) / 80.0, 1.0)
   brushed = pointer.move_to(place, river.targets)
   for order, trunk in brushed {
-    river.ring(trunk, near: place, strength: strength, delay: 0.015 * F64(order))
+    ringing.ring(trunk, near: place, strength: strength, delay: 0.015 * F64(order))
   }
 }
 
@@ -79,7 +80,7 @@ fn move_water(event: KeyEvent, step: Int) {
   event.prevent_default()
   if event.repeat { return }
   water = Level.all.get(Int(river.log_jam.water) + step) else return
-  river.set_water(water)
+  moves.make(:set_water(water))
 }
 
 fn play_key(event: KeyEvent) {
@@ -90,21 +91,11 @@ fn play_key(event: KeyEvent) {
   if event.repeat { return }
   @has_typed = true
   chimes.wake()
-  river.ring(trunk)
+  ringing.ring(trunk)
   holding.take_hold(:key(event.code), trunk)
 }
 
 pub fn key_up(event: KeyEvent) { holding.let_go(:key(event.code)) }
-
-pub fn put_back(trunk: Int) {
-  // The hand that freed it may still be down, and would free it again.
-  holding.let_go_of(trunk)
-  tune.close_up(trunk)
-  river.put_back(trunk)
-
-  // Its note has gone. If the next one took the focus, a held Enter would press that too.
-  Window.focus("river")
-}
 
 // A key that types no Latin letter goes by where it is.
 fn letter_of(event: KeyEvent) -> Text {

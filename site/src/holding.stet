@@ -2,9 +2,9 @@
 import ./frames { Frames }
 import ./history
 import ./logger { Logger }
+import ./moves
 import ./reach { Target }
 import ./river
-import ./tune
 import ./viewport
 
 // A press that's shorter than this is only a note.
@@ -46,10 +46,7 @@ task work {
     seconds = frames.seconds_until(now)
     for edit hold in @holds { hold.seconds += seconds }
     loose = @worker.work(seconds, longest_held(), river.targets, viewport.layout.logger_home())
-    if loose is some(trunk) {
-      tune.launch(trunk)
-      river.free(trunk)
-    }
+    if loose is some(trunk) { moves.make(:free(trunk)) }
   }
 }
 

@@ -1,6 +1,7 @@
 import test_tabs { BrowserTab, becomes_true, css, open_tab, role, wait }
 import ./helpers { Listener, copied_query, heard, may_differ, notice, point_at, score, trunk_named }
-import ./speaker { Speaker }
+import ./level { Level }
+import ./speaker { Sound, Speaker }
 
 with test_tabs, Speaker = Listener {}
 

@@ -1,6 +1,7 @@
 // Turns the eddy, and plays its knocks.
 import ./chimes
 import ./current { Current }
+import ./eddy { Eddy }
 import ./frames { Frames }
 import ./history
 import ./river
@@ -10,16 +11,15 @@ import ./whirl
 
 pub var flow = Current()
 
-// Call this just before the trunk is freed.
-pub fn launch(trunk: Int) {
-  if river.is_whole { @flow = Current.for_first_trunk() }
+// Sets a trunk drifting down. `before` is the eddy without it.
+pub fn launch(trunk: Int, before: Eddy) {
+  if before.floaters.is_empty() { @flow = Current.for_first_trunk() }
   @flow.launch(trunk)
 }
 
-// Call this just before the trunk is put back.
-pub fn close_up(trunk: Int) {
-  position = river.log_jam.eddy.trunks().find(trunk) else return
-  @flow.close_up(river.log_jam.eddy, position)
+// Keeps the others in time as a trunk leaves. `before` is the eddy with it.
+pub fn close_up(trunk: Int, before: Eddy) {
+  @flow.close_up(before, before.trunks().find(trunk) else panic("only a freed trunk can leave"))
 }
 
 task start_afresh {
