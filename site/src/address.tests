@@ -6,24 +6,35 @@ import ./helpers {
 import ./jam { after_freeing }
 import ./speaker { Speaker }
 
-expect read_seed("812") == 812
-expect read_seed(each("", "x", "-1", "9223372036854775807")) == 5
+expect read_seed(Link { jam: "812" }) == 812
+expect read_seed(Link { jam: each("", "x", "-1", "9223372036854775807") }) == 5
 
 test "a jam's number reads back as it was written" (seed: u32) {
-  expect read_seed("{seed}") == seed
+  expect read_seed(Link { jam: "{seed}" }) == seed
+}
+
+// The link that the page would write, once it had opened this one.
+fn rewritten(link: Link) -> Link {
+  seed = read_seed(link)
+  trunks = tangle.pile_up(seed)
+  write(seed, read(link, trunks).to_jam(trunks), trunks)
 }
 
 test "an order reads back as it was written, without what's strange in it" {
-  trunks = tangle.pile_up(3)
-  expect write_order(read_tune("3", "zé1pqa", trunks).order, trunks) == "zqa"
+  expect rewritten(Link { jam: "3", freed: "zé1pqa" }) == Link { jam: "3", freed: "zqa" }
 }
 
 test "no tune that the page writes is called damaged" (seed: u32, shuffle: u32, count: u8) {
   trunks = tangle.pile_up(seed)
   var rng = random.new(shuffle)
   order = rng.sample(List.filled_by(18, id => id), count % 19)
-  expect read_tune("{seed}", write_order(order, trunks), trunks)
-    == Tune { levels: List.filled(order.size, Level.low), order, water: :low, damage: none }
+  expect read(write(seed, after_freeing(tangle.timbers(trunks), order), trunks), trunks)
+    == Contents {
+      water: :low,
+      levels: List.filled(order.size, Level.low),
+      freed: order,
+      damage: none,
+    }
 }
 
 // What these links played when the page was first published, with a word for each quarter of a
@@ -212,8 +223,8 @@ test "a link's levels are paired with its letters, and copied without damage"
 
 test "a water that isn't exactly one of the four digits is damage, and counts as Low" {
   water = each("", "4", "-1", "01", "+1", "1 ", "1.0", "33", "flood", "١")
-  tune = read_tune("5", "t", tangle.pile_up(5), water: water, digits: "3")
-  expect tune.damage == :water and tune.water == :low and tune.levels == [:flood]
+  contents = read(Link { jam: "5", water, levels: "3", freed: "t" }, tangle.pile_up(5))
+  expect contents.damage == :water and contents.water == :low and contents.levels == [:flood]
 }
 
 type Mark = q | u | y | z | digit(Level) | stray(Stray)
@@ -250,11 +261,15 @@ test "any letters and digits are paired by position, and written back without da
   levels = if kept_digits == "0".repeat(kept.size) { "" } else { "&levels={kept_digits}" }
   freed = if kept.is_empty() { "" } else { "&freed={kept}" }
 
-  trunks = tangle.pile_up(5)
-  tune = read_tune("5", letters.map(spelled).join(""), trunks, digits: digits.map(spelled).join(""))
-  expect (tune.damage is none) == is_sound
-  expect "{write(5, :high, tune.levels, write_order(tune.order, trunks))}"
-    == "?jam=5&water=2{levels}{freed}"
+  link = Link {
+    jam: "5",
+    water: "2",
+    levels: digits.map(spelled).join(""),
+    freed: letters.map(spelled).join(""),
+  }
+
+  expect (read(link, tangle.pile_up(5)).damage is none) == is_sound
+  expect "{rewritten(link).query()}" == "?jam=5&water=2{levels}{freed}"
 }
 
 // Freed first, Y sings A3, and T after it D4.
@@ -326,25 +341,11 @@ test "however a jam is played, its link opens the same water, loads and tune" (
     }
   }
 
-  letters = write_order(played.eddy.trunks(), trunks)
-  kilograms = write_loads(played.kept_loads(), trunks)
-  if not moves.any(move => move is :put_back(_)) { expect kilograms == "" }
+  sent = write(seed, played, trunks)
+  if not moves.any(move => move is :put_back(_)) { expect sent.loads == "" }
 
-  query = "{write(seed, played.water, played.levels, letters, kilograms: kilograms)}"
-  tune = read_tune(
-    part_of(query, "jam"),
-    part_of(query, "freed") else "",
-    trunks,
-    water: part_of(query, "water"),
-    digits: part_of(query, "levels"),
-    kilograms: part_of(query, "loads") else "",
-  )
-  expect read_seed(part_of(query, "jam")) == seed and tune.damage is none
-  expect after_freeing(
-    played.timbers,
-    tune.order,
-    levels: tune.levels,
-    water: tune.water,
-    loads: tune.loads,
-  ) == played
+  received = Link.from_query(name => part_of("{sent.query()}", name))
+  contents = read(received, trunks)
+  expect read_seed(received) == seed and contents.damage is none
+  expect contents.to_jam(trunks) == played
 }

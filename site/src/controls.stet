@@ -54,7 +54,7 @@ fn rebuild() {
 action copy_link() {
   skip if running
 
-  link = "{window.origin}{window.location.pathname}{river.query_for(river.log_jam)}"
+  link = "{window.origin}{window.location.pathname}{river.link_to(river.log_jam).query()}"
   if await Clipboard.write(link) {
     toasts.show("Copied. The link opens this jam and its tune.")
   } else if river.damage is none {
@@ -105,8 +105,8 @@ pub view SoundButton() {
 }
 
 table warning_for(damage: Damage) -> Str {
-  :jam                                    => "This link is damaged, so here is a fresh jam."
-  :letters or :levels or :water or :loads => "Part of this link is damaged, so the tune may differ."
+  :jam                                  => "This link is damaged, so here is a fresh jam."
+  :freed or :levels or :water or :loads => "Part of this link is damaged, so the tune may differ."
 }
 
 // Says that the address is damaged. Any change to the jam writes a new one, which ends the notice.

@@ -20,8 +20,8 @@ pub fn make(move: Move) {
   after = outcome(before, move) else return
 
   // The river is read from the address, so this is what changes it.
-  query = river.query_for(after)
-  if move is :put_back(_) { history.add_step(query) } else { history.amend(query) }
+  link = river.link_to(after)
+  if move is :put_back(_) { history.add_step(link) } else { history.amend(link) }
 
   match move {
     :free(trunk) => {
@@ -59,5 +59,5 @@ pub fn rebuild() { open(river.seed) }
 pub fn find_another() { open((river.seed + 1 + Random.below(99_999)) % 100_000) }
 
 fn open(seed: Int) {
-  history.begin_visit(address.write(seed, river.log_jam.water, [], ""), not river.is_whole)
+  history.begin_visit(address.write_whole(seed, river.log_jam.water), not river.is_whole)
 }
