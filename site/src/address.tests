@@ -1,7 +1,8 @@
 import random
 import test_tabs { BrowserTab, css, open_tab, wait }
 import ./helpers {
-  Listener, copied_query, fresh_jam, heard, may_differ, notice, score, trunk_named,
+  DrawnMove, Listener, all_but, copied_query, fresh_jam, heard, knocks_on_next_beats, may_differ,
+  notice, score, trunk_named,
 }
 import ./jam { after_freeing }
 import ./speaker { Speaker }
@@ -62,27 +63,15 @@ const sent_links: List<(Text, Text)> = [
   ),
 ]
 
-fn tune_of(link: Str) -> Text {
-  tab = open_tab(link)
-  tab.set_frame_rate(20)
-  tab.click("Turn the sound on")
-  wait(100ms)
-  var words = List<Text>()
-  for _ in 0..33 {
-    already = heard(:knock).size
-    wait(250ms)
-    knocks = heard(:knock)[already..].join("+")
-    words.push(if knocks.is_empty() { "-" } else { knocks })
-  }
-
-  words.join(" ")
-}
-
 test "a link that has been sent keeps its notes, its rhythm and its tempo"
     with test_tabs, Speaker = Listener {} {
   set_time_limit(120s)
   (link, tune) = each(sent_links)
-  expect tune_of(link) == tune
+  tab = open_tab(link)
+  tab.set_frame_rate(20)
+  tab.click("Turn the sound on")
+  wait(100ms)
+  expect knocks_on_next_beats(33) == tune
 }
 
 test "a link whose jam is damaged opens the first jam whole, and says so"
@@ -116,35 +105,31 @@ test "a link isn't damaged by a part that's left out, or by an extra one" with t
   expect notice(tab) == ""
 }
 
-type JamPart =
-  | left_out
-  | number(u32)
-  | too_large(u32)
-  | negative(u32)
-  | smudged(u32, Smudge)
-  | empty
+type JamPart = left_out | number(u32) | too_large(u32) | negative(u32) | smudged(u32, Stray) | empty
 
 // None of these letters is a hex digit, which would complete a cut escape.
-type LetterPart = q | u | y | z | stray(Smudge)
+type LetterPart = q | u | y | z | stray(Stray)
 
-table Smudge | text: Str {
-  full_stop  | "."
-  bracket    | ")"
-  space      | "%20"
-  cut_escape | "%"
-  bad_byte   | "%FF"
-  accent     | "%C3%A9"
-  capital    | "U"
-  no_trunk   | "p"
+// What has no place in any part of a link, as the page reads it and as an address spells it.
+table Stray  | text: Str  | escaped: Str {
+  full_stop  | "."        | "."
+  bracket    | ")"        | ")"
+  space      | " "        | "%20"
+  cut_escape | "%"        | "%"
+  bad_byte   | "\u{fffd}" | "%FF"
+  accent     | "é"        | "%C3%A9"
+  wave       | "🌊"       | "%F0%9F%8C%8A"
+  capital    | "U"        | "U"
+  no_trunk   | "p"        | "p"
 }
 
 table written(jam: JamPart) -> Text {
-  :left_out                => ""
-  :number(number)          => "jam={number}&"
-  :too_large(excess)       => "jam={4_294_967_296 + Int(excess)}&"
-  :negative(excess)        => "jam={-1 - Int(excess)}&"
-  :smudged(number, smudge) => "jam={number}{smudge.text}&"
-  :empty                   => "jam=&"
+  :left_out               => ""
+  :number(number)         => "jam={number}&"
+  :too_large(excess)      => "jam={4_294_967_296 + Int(excess)}&"
+  :negative(excess)       => "jam={-1 - Int(excess)}&"
+  :smudged(number, stray) => "jam={number}{stray.escaped}&"
+  :empty                  => "jam=&"
 }
 
 test "any link plays exactly what it names, or says how it's damaged, and its copy is undamaged" (
@@ -152,7 +137,7 @@ test "any link plays exactly what it names, or says how it's damaged, and its co
   parts: List<LetterPart>,
 ) with test_tabs, Speaker = Listener {} {
   set_time_limit(120s)
-  letters = parts.map(part => if part is :stray(smudge) { "{smudge.text}" } else { "{part.name}" })
+  letters = parts.map(part => if part is :stray(stray) { "{stray.escaped}" } else { "{part.name}" })
   tab = open_tab("/?{written(jam)}freed={letters.join("")}")
 
   var kept = List<Text>()
@@ -187,12 +172,59 @@ fn expect_page(tab: BrowserTab, seed: Int, freed: [Text], warning: Str) {
 }
 
 test "a link's water loads the wedged trunks, and leaves an old tune as it was" with test_tabs {
-  tab = open_tab("/?jam=5&water=2&freed=cvxzbhfsagdtyeq")
+  tab = open_tab("/?jam=5&water=2&freed={all_but("wur")}")
   expect notice(tab) == ""
   expect score(tab) == "E5 E5 C5 G4 C4 C3 C5 D4 E3 A3 D3 A4 A3 A3 A3"
   expect tab.name_of(trunk_named("r")) == "Trunk R bears 468 kg and sings A3"
   expect tab.name_of(trunk_named("w")) == "Trunk W bears 526 kg and sings C4"
   expect tab.name_of(trunk_named("u")) == "Trunk U bears 587 kg and sings D4"
+}
+
+test "a water that isn't exactly one of the four digits is damage, and counts as Low" {
+  water = each("", "4", "-1", "01", "+1", "1 ", "1.0", "33", "flood", "١")
+  contents = read(Link { jam: "5", water, levels: "3", freed: "t" }, tangle.pile_up(5))
+  expect contents.damage == :water and contents.water == :low and contents.levels == [:flood]
+}
+
+// A 4 is one more than any level.
+type Digit = Int where 0 <= it <= 4
+type Mark = q | u | y | z | digit(Digit) | stray(Stray)
+
+table spelled(mark: Mark) -> Text {
+  :q            => "q"
+  :u            => "u"
+  :y            => "y"
+  :z            => "z"
+  :digit(digit) => "{digit}"
+  :stray(stray) => "{stray.text}"
+}
+
+test "any letters and digits are paired by position, and written back without damage" (
+  letters: List<Mark>,
+  digits: List<Mark>,
+) {
+  var kept = "", kept_digits = ""
+  for at, letter in letters {
+    if letter is :digit(_) | :stray(_) or kept.contains(spelled(letter)) { continue }
+    kept.add(spelled(letter))
+    kept_digits.add(
+      if digits.get(at) is some(:digit(digit)) and digit < 4 { "{digit}" } else { "0" }
+    )
+  }
+
+  is_sound = kept.size == letters.size == digits.size and digits.all(mark => mark is :digit(0..=3))
+  levels = if kept_digits == "0".repeat(kept.size) { "" } else { "&levels={kept_digits}" }
+  freed = if kept.is_empty() { "" } else { "&freed={kept}" }
+
+  link = Link {
+    jam: "5",
+    water: "2",
+    levels: digits.map(spelled).join(""),
+    freed: letters.map(spelled).join(""),
+  }
+
+  expect (read(link, tangle.pile_up(5)).damage is none) == is_sound
+  expect "{rewritten(link).query()}" == "?jam=5&water=2{levels}{freed}"
 }
 
 // Each has a link, its score, its notice and its copy.
@@ -212,66 +244,6 @@ const links_with_water: List<(Text, Text, Text, Text)> = [
   ("?jam=x&water=4&levels=3&freed=t", "", fresh_jam, "?jam=5"),
 ]
 
-test "a link's levels are paired with its letters, and copied without damage"
-    with test_tabs, Speaker = Listener {} {
-  (link, tune, warning, clean) = each(links_with_water)
-  tab = open_tab("/{link}")
-  expect score(tab) == tune
-  expect notice(tab) == warning
-  expect copied_query(tab) == clean
-}
-
-test "a water that isn't exactly one of the four digits is damage, and counts as Low" {
-  water = each("", "4", "-1", "01", "+1", "1 ", "1.0", "33", "flood", "١")
-  contents = read(Link { jam: "5", water, levels: "3", freed: "t" }, tangle.pile_up(5))
-  expect contents.damage == :water and contents.water == :low and contents.levels == [:flood]
-}
-
-type Mark = q | u | y | z | digit(Level) | stray(Stray)
-
-table Stray | text: Str {
-  four      | "4"
-  capital   | "U"
-  no_trunk  | "p"
-  accent    | "é"
-  wave      | "🌊"
-}
-
-table spelled(mark: Mark) -> Text {
-  :q            => "q"
-  :u            => "u"
-  :y            => "y"
-  :z            => "z"
-  :digit(level) => "{Int(level)}"
-  :stray(stray) => "{stray.text}"
-}
-
-test "any letters and digits are paired by position, and written back without damage" (
-  letters: List<Mark>,
-  digits: List<Mark>,
-) {
-  var kept = "", kept_digits = ""
-  for at, letter in letters {
-    if letter is :digit(_) | :stray(_) or kept.contains(spelled(letter)) { continue }
-    kept.add(spelled(letter))
-    kept_digits.add(if digits.get(at) is some(:digit(level)) { "{Int(level)}" } else { "0" })
-  }
-
-  is_sound = kept.size == letters.size == digits.size and digits.all(mark => mark is :digit(_))
-  levels = if kept_digits == "0".repeat(kept.size) { "" } else { "&levels={kept_digits}" }
-  freed = if kept.is_empty() { "" } else { "&freed={kept}" }
-
-  link = Link {
-    jam: "5",
-    water: "2",
-    levels: digits.map(spelled).join(""),
-    freed: letters.map(spelled).join(""),
-  }
-
-  expect (read(link, tangle.pile_up(5)).damage is none) == is_sound
-  expect "{rewritten(link).query()}" == "?jam=5&water=2{levels}{freed}"
-}
-
 // Freed first, Y sings A3, and T after it D4.
 const links_with_loads: List<(Text, Text, Text, Text)> = [
   ("?jam=5&loads=y204&freed=y", "D3", "", "?jam=5&loads=y204&freed=y"),
@@ -289,9 +261,10 @@ const links_with_loads: List<(Text, Text, Text, Text)> = [
   ("?jam=x&loads=y204&freed=y", "", fresh_jam, "?jam=5"),
 ]
 
-test "a link's loads give their trunks' notes, and are copied without damage"
+test "a link's water, levels and loads give its notes, and are copied without damage"
     with test_tabs, Speaker = Listener {} {
-  (link, tune, warning, clean) = each(links_with_loads)
+  set_time_limit(120s)
+  (link, tune, warning, clean) = each(links_with_water + links_with_loads)
   tab = open_tab("/{link}")
   expect score(tab) == tune
   expect notice(tab) == warning
@@ -318,8 +291,6 @@ test "a load far beyond any jam's is only the top note" with test_tabs {
   expect score(tab) == "E5" and tab.attribute(css(".floater"), "opacity") == "1"
 }
 
-type Move = set_water(Level) | free(u8) | put_back(u8)
-
 fn part_of(query: Str, name: Str) -> Text? {
   part = try query[1..].split('&').list().first_where(part => part.starts_with("{name}="))
   part.cut('=').1
@@ -327,7 +298,7 @@ fn part_of(query: Str, name: Str) -> Text? {
 
 test "however a jam is played, its link opens the same water, loads and tune" (
   seed: u32,
-  moves: List<Move>,
+  moves: List<DrawnMove>,
 ) {
   trunks = tangle.pile_up(seed)
   var played = after_freeing(tangle.timbers(trunks), [])

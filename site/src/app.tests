@@ -1,6 +1,9 @@
-import test_tabs { BoundingBox, BrowserTab, css, open_blank_tab, open_tab, wait }
+import test_tabs { BoundingBox, BrowserTab, css, open_tab, wait }
 import ./geometry { Point }
-import ./helpers { Listener, heard, letter_place, score, trunk_named, water }
+import ./helpers {
+  Device, Listener, all_but, all_letters, heard, letter_place, open_on, river_picture, score,
+  trunk_named,
+}
 import ./speaker { Speaker }
 import ./stage { Stage }
 import ./tangle
@@ -26,7 +29,7 @@ test "a trunk that bears more is darker and higher" {
 
 test "the trunks, the score and the buttons all fit on a small phone, either way up" {
   (width, height) = each((320, 640), (740, 360))
-  tab = open_tab(each("/", "/?freed=cvxzbhfsagdteyquwr"))
+  tab = open_tab(each("/", "/?freed={all_letters}"))
   tab.resize(width, height)
   tab.click("Turn the sound on")
   for box in tab.bounding_boxes(css(".trunk, .score li, button, h1")) {
@@ -56,7 +59,7 @@ fn expect_names_apart(tab: BrowserTab, width: Int) {
 }
 
 test "the names in a full score don't run together on a phone" {
-  tab = open_tab("/?jam=5&freed=cvxzbhfsagdtyeqwur")
+  tab = open_tab("/?jam=5&freed={all_letters}")
   tab.resize(360, 640)
   expect score(tab) == "E5 E5 C5 G4 C4 C3 C5 D4 E3 A3 D3 A4 A3 A3 A3 C3 E3 A2"
   expect_names_apart(tab, 360)
@@ -90,9 +93,7 @@ fn expect_clear(boxes: [BoundingBox], obstacles: [BoundingBox]) {
 test "the button, the notice, the hint and the score cover nothing, for a whole circuit" {
   set_time_limit(120s)
   (width, height) = each((740, 360), (360, 640), (1280, 800))
-  tab = open_blank_tab()
-  if each(false, true) { tab.add_touch_screen() }
-  tab.visit("/?jam=5&freed=cvxzbhfsagdtyeqwup")
+  tab = open_on(each(Device.all), "/?jam=5&freed={all_but("r")}p")
   tab.resize(width, height)
   tab.set_frame_rate(4)
   expect overlays(tab).size == 4
@@ -116,7 +117,7 @@ test "every jam lies within the same bounds" (seed: u32) {
 
 // The parts of the window where a trunk can be, which are the narrows and the eddy.
 fn waters(tab: BrowserTab, layout: Stage) -> List<BoundingBox> {
-  frame = tab.bounding_box(water())
+  frame = tab.bounding_box(river_picture())
   scale = min(frame.width / layout.size.x, frame.height / layout.size.y)
   origin = Point(frame.x + frame.width / 2.0, frame.y + frame.height / 2.0)
     - (layout.corner + layout.size / 2.0) * scale
@@ -135,7 +136,7 @@ const window_sizes = [
 
 test "nothing is written where any jam could have a trunk, or over other words, at any size" {
   set_time_limit(120s)
-  tab = open_tab(each("/?jam=x", "/?freed=cvxzbhfsagdtyeqwup", "/?freed=cvxzbhfsagdtyeqwurp"))
+  tab = open_tab(each("/?jam=x", "/?freed={all_but("r")}p", "/?freed={all_letters}p"))
   tab.set_frame_rate(4)
   for (width, height) in window_sizes {
     tab.resize(width, height)
@@ -168,15 +169,13 @@ fn expect_gauge_clear(tab: BrowserTab, width: Int, height: Int) {
 
 test "the gauge covers no words, no button and nowhere that a trunk could be, at any size" {
   set_time_limit(120s)
-  tab = open_blank_tab()
-  if each(false, true) { tab.add_touch_screen() }
   (link, is_played) = each(
     ("/?jam=5&freed=tqp", false),
     ("/?jam=5&freed=tqp", true),
     ("/?jam=x", false),
-    ("/?freed=cvxzbhfsagdtyeqwurp", false),
+    ("/?freed={all_letters}p", false),
   )
-  tab.visit(link)
+  tab = open_on(each(Device.all), link)
   tab.set_frame_rate(4)
 
   // This turns the sound on, and puts a reading under the title.
@@ -187,13 +186,13 @@ test "the gauge covers no words, no button and nowhere that a trunk could be, at
   }
 }
 
-test "the painting is as large as it was before the gauge, and no trunk moves as the water rises" {
+test "the gauge takes no room from the painting, and no trunk moves as the water rises" {
   (width, height, painted) = each((360, 640, 560.0), (740, 360, 349.0), (1280, 800, 800.0))
   tab = open_tab("/")
   tab.resize(width, height)
   trunks = tab.bounding_boxes(css(".trunk"))
   tab.visit("/?water=3")
-  frame = tab.bounding_box(water())
+  frame = tab.bounding_box(river_picture())
   expect frame.width == F64(width) and frame.height.round() == painted
   expect tab.bounding_boxes(css(".trunk")) == trunks
 }
@@ -202,15 +201,13 @@ test "on a phone that's on its side, Y is in view, and a tap on its letter only 
     with Speaker = Listener {} {
   set_time_limit(120s)
   (width, height) = each((568, 320), (667, 331), (740, 360))
-  tab = open_blank_tab()
-  tab.add_touch_screen()
-  tab.visit("/?jam=5&freed=cvx")
+  tab = open_on(:touch_screen, "/?jam=5&freed=cvx")
   tab.resize(width, height)
   tab.set_frame_rate(4)
   tab.tap("Turn the sound on")
   expect_clear([tab.bounding_box(trunk_named("y"))], tab.bounding_boxes(css(".tools")))
   Point { x, y } = letter_place("y")
-  tab.finger_down(water(), x, y)
+  tab.finger_down(river_picture(), x, y)
   tab.finger_up()
   expect heard(:ring) == ["A3"] and Speaker.set_muted.calls.is_empty()
   expect tab.address() == "/?jam=5&freed=cvx"
@@ -223,11 +220,9 @@ const phones_on_their_sides = [
 test "the toolbar covers no words and nowhere that a trunk could be, and Mute moves no button"
     with Speaker = Listener {} {
   set_time_limit(120s)
-  (has_touch_screen, least) = each((false, 32.0), (true, 44.0))
+  (device, least) = each((Device.desktop, 32.0), (Device.touch_screen, 44.0))
   sizes = window_sizes[..] + phones_on_their_sides[..] + [(800, 600), (1366, 650)]
-  tab = open_blank_tab()
-  if has_touch_screen { tab.add_touch_screen() }
-  tab.visit(each("/?jam=5&freed=cvxzbhfsagdtyeqwup", "/?freed=cvxzbhfsagdtyeqwur"))
+  tab = open_on(device, each("/?jam=5&freed={all_but("r")}p", "/?freed={all_letters}"))
   tab.set_frame_rate(4)
   var places = List<List<BoundingBox>>()
   for is_awake in [false, true] {

@@ -1,6 +1,6 @@
 import test_tabs { BrowserTab, becomes_true, css, open_tab, wait }
 import ./geometry { Point }
-import ./helpers { Listener, free, heard }
+import ./helpers { Listener, all_letters, free, heard }
 import ./speaker { Speaker }
 import ./tangle
 
@@ -56,7 +56,7 @@ test "the whole jam can be cleared, which leaves only the tune" {
   set_time_limit(120s)
   tab = open_tab("/")
   tab.set_frame_rate(10)
-  for letter in "cvxzbhfsagdteyquwr".chars { free(tab, "{letter}") }
+  for letter in all_letters.chars { free(tab, "{letter}") }
   expect tab.count(css(".trunk, .letter, .snag.bearing")) == 0 and tab.count(css(".floater")) == 18
 
   // Each trunk rang its last note as it was taken hold of.

@@ -1,5 +1,7 @@
 import test_tabs { BrowserTab, css, open_tab, role, wait }
-import ./helpers { Listener, free, fresh_jam, heard, may_differ, notice, score, trunk_named }
+import ./helpers {
+  Listener, all_but, all_letters, free, fresh_jam, heard, may_differ, notice, score, trunk_named,
+}
 import ./speaker { Speaker }
 
 with test_tabs, Speaker = Listener {}
@@ -82,7 +84,7 @@ test "a hold doesn't carry over to the jam that Back returns to" {
 }
 
 test "the ending comes with the last trunk, and offers another jam" {
-  tab = open_tab("/?freed=cvxzbhfsagdteyquw")
+  tab = open_tab("/?freed={all_but("r")}")
   tab.set_frame_rate(10)
   expect tab.count(css(".ending")) == 0
   free(tab, "r")
@@ -128,7 +130,7 @@ test "Back still reaches a tune after fifty new jams" {
 test "however a tune is left, it's at most ten steps Back, and those steps retrace the first jams" {
   set_time_limit(120s)
   (button, jam_count) = each(("New jam", 3), ("Rebuild this jam", 10), ("Find another jam", 12))
-  tune = "/?freed=cvxzbhfsagdteyquwr"
+  tune = "/?freed={all_letters}"
   tab = open_tab(tune)
   var left = List<Text>()
   for press in 0..jam_count {
@@ -209,7 +211,7 @@ type Step = ring | free_one | rebuild | rebuild_and_go_back | reload
 
 test "the hint shows on a whole jam, and on any other until the player has freed a trunk" {
   set_time_limit(120s)
-  tab = open_tab(each("/?freed=u", "/?freed=cvxzbhfsagdteyqu"))
+  tab = open_tab(each("/?freed=u", "/?freed={all_but("wr")}"))
   tab.set_frame_rate(10)
   var has_freed = false
   for letter in ["w", "r"] {
@@ -230,7 +232,7 @@ test "the hint shows on a whole jam, and on any other until the player has freed
 }
 
 test "open water has no hint" {
-  tab = open_tab("/?jam=5&freed=cvxzbhfsagdtyeqwur")
+  tab = open_tab("/?jam=5&freed={all_letters}")
   expect tab.is_visible("Open water") and tab.count(css(".hint")) == 0
 }
 

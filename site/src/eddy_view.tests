@@ -1,25 +1,17 @@
 import random
-import test_tabs { BrowserTab, becomes_true, css, open_blank_tab, open_tab, role, wait }
+import test_tabs { BrowserTab, becomes_true, css, open_tab, role, wait }
 import ./geometry { Point, mix }
 import ./helpers {
-  Listener, copied_query, free, heard, letter_place, may_differ, notice, score, trunk_named, water,
+  Listener, all_but, all_letters, copied_query, expect_ringing, free, heard, knocks_on_next_beats,
+  letter_place, may_differ, notice, open_on, river_picture, score, trunk_named,
 }
 import ./speaker { Speaker }
 import ./stage
 
 with test_tabs, Speaker = Listener {}
 
-const all_letters = "cvxzbhfsagdtyeqwur"
-
 fn note(name: Str) -> Text { role(:button, "Put back trunk {name}") }
 fn note_at(at: Int) -> Text { css(".score li:nth-child({at + 1}) button") }
-
-fn expect_ringing(tab: BrowserTab, letters: Str) {
-  expect tab.count(css(".ringing")) == letters.size
-  for letter in letters.chars {
-    expect tab.count(css(".trunk[data-letter={letter}] .ringing")) == 1
-  }
-}
 
 test "a pressed note's trunk is wedged and rings, its neighbors slide, and Back undoes it" {
   tab = open_tab("/?jam=5&freed=tq")
@@ -55,14 +47,7 @@ fn circuit_from(first: Str) -> Text {
   already = heard(:knock).size
   expect becomes_true(9s, () => heard(:knock)[already..].has(first))
   wait(125ms)
-  var words: List<Text> = [first]
-  for _ in 1..32 {
-    so_far = heard(:knock).size
-    wait(250ms)
-    words.push(heard(:knock).get(so_far) else "-")
-  }
-
-  words.join(" ")
+  "{first} {knocks_on_next_beats(31)}"
 }
 
 test "the later notes close up, and a trunk that's freed again joins the end" {
@@ -157,7 +142,7 @@ test "one finger can press a note while another holds a trunk" {
   tab = open_tab("/?jam=5&freed=tqp")
   tab.set_frame_rate(10)
   Point { x, y } = letter_place("y")
-  tab.finger_down(water(), x, y)
+  tab.finger_down(river_picture(), x, y)
   wait(400ms)
   tab.finger_down(note("Q, E3"), 8.0, 8.0, finger: 2)
   tab.finger_up(finger: 2)
@@ -168,9 +153,7 @@ test "one finger can press a note while another holds a trunk" {
 test "a finger puts back just the trunk whose name it's on, at any size" {
   set_time_limit(120s)
   (width, height) = each((360, 640), (740, 360), (1280, 800))
-  tab = open_blank_tab()
-  tab.add_touch_screen()
-  tab.visit("/?jam=5&water=3&freed={all_letters}")
+  tab = open_on(:touch_screen, "/?jam=5&water=3&freed={all_letters}")
   tab.resize(width, height)
   tab.set_frame_rate(4)
   names = tab.bounding_boxes(css(".score button"))
@@ -188,7 +171,7 @@ test "a finger puts back just the trunk whose name it's on, at any size" {
   wait(500ms)
   tab.tap(note("C, E5"))
   wait(1s)
-  expect tab.address().ends_with("&freed=vxzbhfsagdtyeqwu")
+  expect tab.address().ends_with("&freed={all_but("cr")}")
 }
 
 test "a finger that rests on a note puts back one trunk, and one that slides off puts back none" {
@@ -196,7 +179,7 @@ test "a finger that rests on a note puts back one trunk, and one that slides off
   (slide, left) = each((0.0, "A4 C3"), (-120.0, "A4 E3 C3"))
   tab = open_tab("/?jam=5&freed=tqh")
   tab.set_frame_rate(4)
-  if each(false, true) { tab.finger_down(water(), 0.0, 300.0, finger: 2) }
+  if each(false, true) { tab.finger_down(river_picture(), 0.0, 300.0, finger: 2) }
   tab.finger_down(note("Q, E3"), 8.0, 8.0)
   wait(2s)
   tab.finger_move(note("Q, E3"), 8.0, 8.0 + slide)
@@ -318,7 +301,7 @@ test "a double tap on a note puts back one trunk, which one Back restores" {
   place = place_on(tab, note("Q, E3"), along: each(0.1, 0.5, 0.9))
   presser.tap(tab, place)
   wait(200ms)
-  expect tab.is_focused(water())
+  expect tab.is_focused(river_picture())
   presser.tap(tab, place)
   expect score(tab) == "A4 C3" and tab.address() == "/?jam=5&freed=th"
   expect tab.count(css(".score :focus")) == 0
@@ -380,7 +363,7 @@ test "a note that's pressed while Y comes loose goes back, unless the hand slide
   tab.resize(width, height)
   tab.set_frame_rate(4)
   Point { x, y } = letter_place("y", layout: stage.for_window(width, height))
-  if is_held_by_key { tab.key_down("y") } else { tab.finger_down(water(), x, y, finger: 2) }
+  if is_held_by_key { tab.key_down("y") } else { tab.finger_down(river_picture(), x, y, finger: 2) }
   wait(1s)
   place = place_on(tab, note("Q, E3"), along: along)
   presser.come_down(tab, place)

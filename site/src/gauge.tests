@@ -1,6 +1,6 @@
-import test_tabs { BrowserTab, becomes_true, css, open_blank_tab, open_tab, role, wait }
+import test_tabs { BrowserTab, becomes_true, css, open_tab, role, wait }
 import ./geometry { Point }
-import ./helpers { Listener, heard, letter_place, water }
+import ./helpers { Listener, heard, letter_place, open_on, river_picture }
 import ./speaker { Speaker }
 
 with test_tabs, Speaker = Listener {}
@@ -46,9 +46,7 @@ test "after a click on the gauge, a letter still rings and an arrow moves one le
 test "a finger can reach all four levels" {
   set_time_limit(120s)
   (width, height) = each((360, 640), (390, 844), (740, 360), (1280, 800))
-  tab = open_blank_tab()
-  tab.add_touch_screen()
-  tab.visit("/?jam=5&freed=tqp")
+  tab = open_on(:touch_screen, "/?jam=5&freed=tqp")
   tab.resize(width, height)
   for name in ["Flood", "Middling", "High", "Low"] {
     box = tab.bounding_box(role(:button, name))
@@ -63,7 +61,7 @@ test "one finger can change the water while another holds a trunk" {
   tab = open_tab("/")
   tab.set_frame_rate(10)
   Point { x, y } = letter_place("t")
-  tab.finger_down(water(), x, y)
+  tab.finger_down(river_picture(), x, y)
   wait(500ms)
   tab.finger_down(role(:button, "Flood"), 20.0, 20.0, finger: 2)
   tab.finger_up(finger: 2)

@@ -1,5 +1,5 @@
-import test_tabs { css, open_blank_tab, open_tab, wait }
-import ./helpers { Listener, heard, letter_place, point_at, water }
+import test_tabs { css, open_tab, wait }
+import ./helpers { Listener, heard, letter_place, open_on, point_at, river_picture }
 import ./speaker { Speaker }
 import ./stage
 import ./tangle
@@ -39,20 +39,18 @@ test "one sweep of the pointer rings each trunk that it crosses, in order" {
 test "two fingers ring two trunks on a phone" {
   tab = open_tab("/")
   tab.resize(390, 800)
-  tab.finger_down(water(), 0.0, 300.0)
+  tab.finger_down(river_picture(), 0.0, 300.0)
   tab.finger_up()
   for finger, letter in ["w", "z"] {
     place = letter_place(letter, layout: stage.tall)
-    tab.finger_down(water(), place.x, place.y, finger: finger + 1)
+    tab.finger_down(river_picture(), place.x, place.y, finger: finger + 1)
   }
 
   expect heard(:ring) == ["C3", "G4"]
 }
 
 test "a tablet shows the letters only once it turns out to have a keyboard" {
-  tab = open_blank_tab()
-  tab.add_touch_screen()
-  tab.visit("/")
+  tab = open_on(:touch_screen, "/")
   expect tab.texts(css(".letter")).is_empty()
   tab.press("q")
   expect tab.texts(css(".letter")).size == 18
@@ -109,9 +107,9 @@ test "a finger that rests on a trunk's edge rings it once" {
   tab = open_tab("/")
   tab.click("Turn the sound on")
   Point { x, y } = letter_place("u")
-  tab.finger_down(water(), x, y + 12.0)
+  tab.finger_down(river_picture(), x, y + 12.0)
   for _ in 0..3 {
-    for offset in [14.0, 11.0] { tab.finger_move(water(), x, y + offset) }
+    for offset in [14.0, 11.0] { tab.finger_move(river_picture(), x, y + offset) }
   }
 
   expect heard(:ring) == ["E3"]

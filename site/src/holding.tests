@@ -1,6 +1,6 @@
 import test_tabs { becomes_true, css, open_tab, role, wait }
 import ./geometry { Point }
-import ./helpers { Listener, free, heard, letter_place, point_at, trunk_named, water }
+import ./helpers { Listener, free, heard, letter_place, point_at, river_picture, trunk_named }
 import ./scale { Note }
 import ./speaker { Sound, Speaker }
 
@@ -74,12 +74,12 @@ test "a hold that's interrupted frees nothing" {
   tab = open_tab("/")
   tab.set_frame_rate(10)
   Point { x, y } = letter_place("u")
-  tab.finger_down(water(), x, y)
+  tab.finger_down(river_picture(), x, y)
   wait(2300ms)
   expect tab.count(css(".logger.levering")) == 1
   match each("lift", "slide off", "cancel", "leave") {
     "lift" => tab.finger_up()
-    "slide off" => tab.finger_move(water(), x, 300.0)
+    "slide off" => tab.finger_move(river_picture(), x, 300.0)
     "cancel" => tab.cancel_touch()
     else => {
       tab.hide()

@@ -1,4 +1,5 @@
 import ./eddy { Floater }
+import ./helpers { DrawnMove }
 
 // Trunk 0 lies across 1 and 2, which both lie across 3. Trunk 4 touches nothing.
 const diamond: List<Timber> = [
@@ -82,10 +83,8 @@ test "putting a trunk straight back restores the jam, and slides only the others
     == slides(before, freed).map(slide => Slide { ..slide, from: slide.to, to: slide.from })
 }
 
-type Move = set_water(Level) | free(u8) | put_back(u8)
-
 test "after any moves, the tune is the last notes of the trunks still free, and the jam clears" (
-  moves: List<Move>,
+  moves: List<DrawnMove>,
 ) {
   var jam = Jam(diamond), tune = List<(Int, Int)>()
   for move in moves {

@@ -1,5 +1,8 @@
-import test_tabs { BrowserTab, becomes_true, css, open_tab, role, wait }
-import ./helpers { Listener, copied_query, heard, may_differ, notice, point_at, score, trunk_named }
+import test_tabs { becomes_true, css, open_tab, role, wait }
+import ./helpers {
+  Listener, all_but, all_letters, copied_query, expect_ringing, free, heard, may_differ, notice,
+  point_at, score, trunk_named,
+}
 import ./level { Level }
 import ./speaker { Sound, Speaker }
 
@@ -7,17 +10,13 @@ with test_tabs, Speaker = Listener {}
 
 fn slides_heard() -> List<Text> { heard(:ring).filter(sound => sound.has('>')) }
 
-fn is_ringing(tab: BrowserTab, letter: Str) -> Bool {
-  tab.count(css(".trunk[data-letter={letter}] .ringing")) == 1
-}
-
 test "Up slides just the trunks whose notes change, and Down slides them back" {
   tab = open_tab("/?jam=5")
   tab.press("up")
   wait(1s)
   expect tab.address() == "/?jam=5&water=1"
   expect heard(:ring) == ["C3>D3", "A3>C4", "G3>A3", "D3>E3", "C4>D4", "C3>D3", "G4>A4"]
-  for letter in "wyeashz".chars { expect is_ringing(tab, "{letter}") }
+  expect_ringing(tab, "wyeashz")
   expect tab.name_of(trunk_named("t")) == "Trunk T bears 1,221 kg and sings A4"
   expect tab.name_of(trunk_named("r")) == "Trunk R bears 157 kg and sings A2"
   expect tab.name_of(trunk_named("c")) == "Trunk C bears 4,238 kg and sings E5"
@@ -55,15 +54,15 @@ test "the water ignores repeats, shortcuts, and arrows behind the help" {
 
 test "freeing C retunes five distant trunks at High, and none at Low" {
   tab = open_tab("/?jam=5")
-  helpers.free(tab, "c")
+  free(tab, "c")
   expect tab.count(trunk_named("c")) == 0 and slides_heard().is_empty()
 
   tab.visit("/?jam=5&water=2")
   expect tab.name_of(trunk_named("c")) == "Trunk C bears 4,838 kg and sings E5"
-  helpers.free(tab, "c")
+  free(tab, "c")
   wait(200ms)
   expect slides_heard() == ["D3>E3", "E3>G3", "A4>C5", "A4>C5", "C5>D5"]
-  for letter in "wutzx".chars { expect is_ringing(tab, "{letter}") }
+  expect_ringing(tab, "wutzx")
   expect tab.address() == "/?jam=5&water=2&levels=2&freed=c"
 }
 
@@ -71,9 +70,9 @@ test "a tune from several levels is kept by its link, and by Back" {
   link = "?jam=5&water=1&levels=30&freed=tq"
   tab = open_tab("/?jam=5&water=3")
   tab.set_frame_rate(20)
-  helpers.free(tab, "t")
+  free(tab, "t")
   for _ in 0..3 { tab.press("down") }
-  helpers.free(tab, "q")
+  free(tab, "q")
   tab.press("up")
   expect score(tab) == "C5 E3"
   expect tab.name_of(trunk_named("y")) == "Trunk Y bears 507 kg and sings C4"
@@ -112,21 +111,21 @@ test "a hold carries on through changes, and takes the note that its trunk has o
 
 test "a tune can end high, and the water then changes nothing in the eddy" {
   set_time_limit(120s)
-  tab = open_tab("/?jam=5&water=2&freed=cvxzbhfsagdtyeq")
+  tab = open_tab("/?jam=5&water=2&freed={all_but("wur")}")
   tab.set_frame_rate(10)
-  for letter in ["w", "u"] { helpers.free(tab, letter) }
+  for letter in ["w", "u"] { free(tab, letter) }
   tab.press("up")
   expect heard(:ring).last() == "A4>D5"
   expect tab.name_of(trunk_named("r")) == "Trunk R bears 2,135 kg and sings D5"
-  helpers.free(tab, "r")
+  free(tab, "r")
   expect tab.is_visible("Open water") and score(tab).ends_with(" C4 E4 D5")
-  expect tab.address() == "/?jam=5&water=3&levels=000000000000000223&freed=cvxzbhfsagdtyeqwur"
+  expect tab.address() == "/?jam=5&water=3&levels=000000000000000223&freed={all_letters}"
 
   wait(11s)
   (rings, knocks) = (heard(:ring).size, heard(:knock).size)
   for _ in 0..3 { tab.press("down") }
   wait(8s)
-  expect tab.address() == "/?jam=5&levels=000000000000000223&freed=cvxzbhfsagdtyeqwur"
+  expect tab.address() == "/?jam=5&levels=000000000000000223&freed={all_letters}"
   expect heard(:ring).size == rings
   expect heard(:knock)[knocks..] == heard(:knock)[knocks - 18..knocks]
   expect tab.attribute(css(".floater[data-letter=r]"), "opacity") == "0.98"
