@@ -2,11 +2,11 @@
 """Looks at the page in high-contrast themes, which a page test can't turn on."""
 import itertools
 import json
-import os
 import statistics
 import unittest
 
-from studio.chromium import Tab, open_browser
+from studio.chromium import BrowserTest, Tab
+from studio.orders import ALL_LETTERS
 
 THEMES = ["dark", "light"]
 
@@ -14,7 +14,7 @@ THEMES = ["dark", "light"]
 SCENES = [
     ("/?jam=5&water=2&freed=tqp", 1280, 800),
     ("/?jam=77", 568, 320),
-    ("/?water=3&freed=cvxzbhfsagdtyeqwur", 360, 640),
+    (f"/?water=3&freed={ALL_LETTERS}", 360, 640),
 ]
 
 # The box of each line of words and each icon, by name. A disabled button is meant to be faint.
@@ -52,16 +52,11 @@ def contrast(a, b):
     return (max(a, b) + 0.05) / (min(a, b) + 0.05)
 
 
-class Contrast(unittest.TestCase):
-    @classmethod
-    def setUpClass(cls):
-        cls.browser = cls.enterClassContext(open_browser(os.environ["SITE"]))
-
+class Contrast(BrowserTest):
     def open(self, address, width=1280, height=800):
         self.tab = Tab(self.browser, address)
         self.addCleanup(self.tab.call, "Page.close")
-        window = {"width": width, "height": height, "deviceScaleFactor": 1, "mobile": False}
-        self.tab.call("Emulation.setDeviceMetricsOverride", **window)
+        self.tab.resize(width, height)
 
     def set_theme(self, theme):
         features = {"forced-colors": "active", "prefers-color-scheme": theme} if theme else {}

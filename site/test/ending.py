@@ -1,10 +1,10 @@
 #!/usr/bin/env -S python3 -B
 """Compares pictures of the ending with and without the streaks, which a page test can't do."""
 import itertools
-import os
 import unittest
 
-from studio.chromium import Tab, open_browser
+from studio.chromium import BrowserTest, Tab
+from studio.orders import ALL_LETTERS
 
 SIZES = [(320, 568), (360, 640), (412, 915), (740, 360), (768, 1024), (1280, 800)]
 
@@ -18,11 +18,7 @@ WORDS = """[...document.querySelectorAll(".ending h2, .ending p")].map(line => {
 })"""
 
 
-class Ending(unittest.TestCase):
-    @classmethod
-    def setUpClass(cls):
-        cls.browser = cls.enterClassContext(open_browser(os.environ["SITE"]))
-
+class Ending(BrowserTest):
     def has_streaks(self, tab, boxes):
         """Whether hiding the streaks changes the picture of each box."""
         def pictures(visibility):
@@ -34,9 +30,8 @@ class Ending(unittest.TestCase):
     def test_no_streak_touches_the_words_at_any_level(self):
         for water, (width, height) in itertools.product([1, 2, 3], SIZES):
             with self.subTest(water=water, width=width, height=height):
-                tab = Tab(self.browser, f"/?water={water}&freed=cvxzbhfsagdtyeqwur")
-                window = {"width": width, "height": height, "deviceScaleFactor": 1, "mobile": False}
-                tab.call("Emulation.setDeviceMetricsOverride", **window)
+                tab = Tab(self.browser, f"/?water={water}&freed={ALL_LETTERS}")
+                tab.resize(width, height)
 
                 # This waits for the page to be drawn at its new size.
                 tab.call("Page.captureScreenshot")

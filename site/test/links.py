@@ -1,9 +1,8 @@
 #!/usr/bin/env -S python3 -B
 """Opens damaged links in Chromium, since a page test can't watch an alert or refuse a copy."""
-import os
 import unittest
 
-from studio.chromium import Tab, open_browser
+from studio.chromium import BrowserTest, Tab
 
 WATCHER = """
 window.announced = new Promise(resolve => addEventListener("load", () => {
@@ -26,11 +25,7 @@ NEXT_TOAST = """new Promise(resolve => {
 })"""
 
 
-class Links(unittest.TestCase):
-    @classmethod
-    def setUpClass(cls):
-        cls.browser = cls.enterClassContext(open_browser(os.environ["SITE"]))
-
+class Links(BrowserTest):
     def test_the_notice_is_put_in_an_alert_after_the_page_has_loaded(self):
         announced = Tab(self.browser, "/?jam=x", WATCHER).evaluate("announced")
         self.assertEqual(announced, "This link is damaged, so here is a fresh jam.")
@@ -52,8 +47,7 @@ class Links(unittest.TestCase):
         tab = Tab(self.browser, link, LOCKED_CLIPBOARD)
         tab.click("Copy a link")
         tab.evaluate(NEXT_TOAST)
-        phone = {"width": 360, "height": 640, "deviceScaleFactor": 1, "mobile": False}
-        tab.call("Emulation.setDeviceMetricsOverride", **phone)
+        tab.resize(360, 640)
         edge = tab.evaluate("document.querySelector('.toast button').getBoundingClientRect().right")
         self.assertLessEqual(edge, 360)
 

@@ -1,18 +1,16 @@
 #!/usr/bin/env -S python3 -B
 """Plays the built page in Chromium, and measures the sound that comes out of Web Audio."""
-import os
 import time
 import unittest
 
-from studio.chromium import Tab, open_browser
+from studio.chromium import BrowserTest, Tab
+from studio.orders import ALL_BUT_R, ALL_LETTERS
 from studio.tape import pitch_of
 
 # In semitones. The echo can pull a short measurement by 0.03.
 IN_TUNE = 0.05
 AUDIBLE = 0.05
 SILENT = 0.0001
-
-ALL_BUT_R = "cvxzbhfsagdtyeqwu"
 
 # Both keys go down before the browser can answer a request to resume the sound.
 UP_AND_DOWN_AT_ONCE = """for (const key of ["ArrowUp", "ArrowDown"]) {
@@ -40,11 +38,7 @@ FIVE_CHIMES = """new Promise(resolve => {
 })"""
 
 
-class Listening(unittest.TestCase):
-    @classmethod
-    def setUpClass(cls):
-        cls.browser = cls.enterClassContext(open_browser(os.environ["SITE"]))
-
+class Listening(BrowserTest):
     def open_with_sound(self, address):
         tab = Tab(self.browser, address)
         tab.click("Turn the sound on")
@@ -124,7 +118,7 @@ class Listening(unittest.TestCase):
         self.assertLess(max(differences), SILENT)
 
     def test_a_press_on_a_note_turns_the_sound_on_and_rings_its_trunk(self):
-        tab = Tab(self.browser, f"/?water=3&freed={ALL_BUT_R}r")
+        tab = Tab(self.browser, f"/?water=3&freed={ALL_LETTERS}")
         tab.click("Put back trunk R, A2")
         tab.wait(0.2)
         self.assert_sings(tab.finish(), "D5")
@@ -140,7 +134,7 @@ class Listening(unittest.TestCase):
         tab.call("Page.close")
 
     def test_mute_silences_everything_and_unmute_brings_it_back(self):
-        tab = self.open_with_sound("/?freed=cvxzbhfsagdteyquw")
+        tab = self.open_with_sound(f"/?freed={ALL_BUT_R}")
         tab.wait(1)
         tab.click("Mute")
         tab.wait(1)
@@ -196,7 +190,7 @@ class Listening(unittest.TestCase):
 
     def test_knocks_do_not_pile_up_while_the_browser_has_the_sound_paused(self):
         def after_a_pause_of(circuits):
-            tab = self.open_with_sound("/?freed=cvxzbhfsagdteyquw")
+            tab = self.open_with_sound(f"/?freed={ALL_BUT_R}")
             tab.pause_sound()
             tab.wait(8 * circuits)
             tab.press("r")
@@ -208,7 +202,7 @@ class Listening(unittest.TestCase):
         self.assertLess(max(abs(a - b) for a, b in zip(short.left, long.left)), SILENT)
 
     def test_the_key_that_wakes_paused_sound_is_heard(self):
-        tab = self.open_with_sound("/?freed=cvxzbhfsagdteyquw")
+        tab = self.open_with_sound(f"/?freed={ALL_BUT_R}")
         tab.pause_sound()
         tab.wait(8)
         tab.press("r")

@@ -1,19 +1,14 @@
 #!/usr/bin/env -S python3 -B
 """Holds a trunk in Chromium with several mouse buttons at once, which a page test can't do."""
 import itertools
-import os
 import unittest
 
-from studio.chromium import Tab, open_browser
+from studio.chromium import BrowserTest, Tab
 
 BUTTONS = {"left": 1, "right": 2, "middle": 4}
 
 
-class Mouse(unittest.TestCase):
-    @classmethod
-    def setUpClass(cls):
-        cls.browser = cls.enterClassContext(open_browser(os.environ["SITE"]))
-
+class Mouse(BrowserTest):
     def frees_a_trunk(self, buttons):
         """Presses each button in turn over trunk Z, or lets it go if it's down, and then waits."""
         tab = Tab(self.browser, "/")

@@ -10,6 +10,7 @@ import subprocess
 import tempfile
 import threading
 import time
+import unittest
 from array import array
 from pathlib import Path
 
@@ -51,6 +52,14 @@ def open_browser(folder):
                 yield Browser(process, site)
             finally:
                 process.terminate()
+
+
+class BrowserTest(unittest.TestCase):
+    """Tests that share one browser, which is served the built site."""
+
+    @classmethod
+    def setUpClass(cls):
+        cls.browser = cls.enterClassContext(open_browser(os.environ["SITE"]))
 
 
 class Browser:
@@ -100,6 +109,10 @@ class Tab:
         )
         assert "exceptionDetails" not in reply, reply
         return reply["result"].get("value")
+
+    def resize(self, width, height):
+        window = {"width": width, "height": height, "deviceScaleFactor": 1, "mobile": False}
+        self.call("Emulation.setDeviceMetricsOverride", **window)
 
     def wait(self, seconds):
         self.evaluate(f"recorder.wait({seconds})")
