@@ -1,7 +1,7 @@
 import ./chime_view { Chimes }
 import ./chimes
 import ./controls { Ending, Hint, Notice, Reading, SoundButton, Toolbar }
-import ./eddy_view { EddyView, Score }
+import ./eddy_view { EddyView }
 import ./gauge { Gauge }
 import ./hands
 import ./holding
@@ -10,6 +10,7 @@ import ./jam_view { JamView }
 import ./logger_view { LoggerView }
 import ./river
 import ./scenery { Scenery }
+import ./score { Score }
 import ./speaker { Speaker, WebAudio }
 import ./viewport
 

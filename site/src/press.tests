@@ -27,3 +27,14 @@ test slides_off {
   -17.0, 10.0, true  => true
   -80.0, 10.0, false => false
 }
+
+test "only a press that counted makes the next wait half a second, from when it was lifted" {
+  (x, counts) = each((20.0, true), (90.0, false))
+  down = event_at(20.0, 10.0, 0.0, false)
+  var referee = Referee()
+  press = referee.begin(down) else panic("a first press is never a stray")
+  up = PointerEvent { ..event_at(x, 10.0, 0.0, false), time_stamp: 1000.0 }
+  expect referee.finish(press, up) == counts
+  expect (referee.begin(PointerEvent { ..down, time_stamp: 1499.0 }) is none) == counts
+  expect referee.begin(PointerEvent { ..down, time_stamp: 1500.0 }) is not none
+}
