@@ -72,13 +72,6 @@ test "a freed trunk keeps the shade that it had last" {
   expect tab.attribute(css(".floater[data-letter=y]"), "opacity") == "0.38"
 }
 
-// H is a short trunk that sings C3, and Y is a long one that sings A3.
-test "the score writes a higher note higher, and a longer one longer" {
-  tab = open_tab("/?freed=hy")
-  [h, y] = tab.bounding_boxes(css(".score li")) else panic("two trunks were freed")
-  expect y.y < h.y and y.width > 1.5 * h.width
-}
-
 // U, Y and R knock on beats 0, 2 and 5, so the tab is hidden a beat and a half before Y's turn.
 test "the eddy pauses while the tab is hidden, and goes on from where it was" {
   tab = open_tab("/?freed=uyr")

@@ -1,6 +1,7 @@
 import test_tabs { BrowserTab, css, open_tab, role, wait }
 import ./helpers {
-  Listener, all_but, all_letters, free, fresh_jam, heard, may_differ, notice, score, trunk_named,
+  Listener, all_but, all_letters, free, fresh_jam, heard, may_differ, note, notice, score,
+  trunk_named,
 }
 import ./speaker { Speaker }
 
@@ -42,7 +43,7 @@ test "the sound can be muted and brought back" {
 
 test "the page stays muted through everything that would turn the sound on" {
   tab = open_tab("/?jam=5&freed=tq")
-  for label in ["Turn the sound on", "Mute", "Put back trunk Q, E3"] { tab.click(label) }
+  for label in ["Turn the sound on", "Mute", note("Q, E3")] { tab.click(label) }
   tab.press("up")
   expect tab.address() == "/?jam=5&water=1&freed=t"
   tab.click(role(:button, "New jam"))

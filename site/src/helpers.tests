@@ -97,6 +97,9 @@ pub fn notice(tab: BrowserTab) -> Text { tab.texts(css(".notice p")).join("") }
 
 pub fn score(tab: BrowserTab) -> Text { tab.texts(css(".score li")).join(" ") }
 
+// The button of a note in the score, by its trunk and its pitch, as in "Q, E3".
+pub fn note(name: Str) -> Text { role(:button, "Put back trunk {name}") }
+
 // Presses "Copy a link", and gives the link from its "?" on.
 pub fn copied_query(tab: BrowserTab) -> Text {
   tab.click(role(:button, "Copy a link"))
