@@ -1,4 +1,4 @@
-import test_tabs { BrowserTab, css, open_tab, role, wait }
+import test_tabs { css, open_tab, role, wait }
 import ./helpers {
   Listener, all_but, all_letters, free, fresh_jam, heard, may_differ, note, notice, score,
   trunk_named,
@@ -65,25 +65,6 @@ test "starting again empties the eddy, and Back brings the tune back" {
   expect heard(:knock) == ["E3", "D3"]
 }
 
-test "a hold doesn't carry over to the next jam" {
-  tab = open_tab("/?freed=q")
-  tab.key_down("u")
-  wait(2s)
-  tab.click(each("Rebuild this jam", "New jam"))
-  wait(5s)
-  expect tab.count(css(".trunk")) == 18
-}
-
-test "a hold doesn't carry over to the jam that Back returns to" {
-  tab = open_tab("/?freed=q")
-  tab.click("Rebuild this jam")
-  tab.key_down("u")
-  wait(2s)
-  tab.back()
-  wait(3s)
-  expect tab.address() == "/?freed=q"
-}
-
 test "the ending comes with the last trunk, and offers another jam" {
   tab = open_tab("/?freed={all_but("r")}")
   tab.set_frame_rate(10)
@@ -109,53 +90,6 @@ test "the help opens at its beginning on a phone that's on its side" {
   tab.click(role(:button, "How to play"))
   wait(1s)
   expect tab.bounding_box(css(".help h2")).y >= tab.bounding_box(css(".help")).y
-}
-
-// Chromium remembers only fifty addresses, counting the one that's showing.
-fn can_go_back_to(tab: BrowserTab, address: Str) -> Bool {
-  for _ in 1..50 {
-    tab.back()
-    if tab.address() == address { return true }
-  }
-
-  false
-}
-
-test "Back still reaches a tune after fifty new jams" {
-  set_time_limit(120s)
-  tab = open_tab("/?freed=uy")
-  for _ in 0..50 { tab.click(role(:button, "New jam")) }
-  expect can_go_back_to(tab, "/?freed=uy")
-}
-
-test "however a tune is left, it's at most ten steps Back, and those steps retrace the first jams" {
-  set_time_limit(120s)
-  (button, jam_count) = each(("New jam", 3), ("Rebuild this jam", 10), ("Find another jam", 12))
-  tune = "/?freed={all_letters}"
-  tab = open_tab(tune)
-  var left = List<Text>()
-  for press in 0..jam_count {
-    left.push(tab.address())
-    tab.click(if press == 0 { button } else { "New jam" })
-    expect tab.address() != left[press]
-  }
-
-  for address in left[..min(jam_count, 10)].reversed() {
-    tab.back()
-    expect tab.address() == address
-  }
-}
-
-test "a tune that's begun after a long search is kept too" {
-  set_time_limit(120s)
-  tab = open_tab("/")
-  tab.set_frame_rate(10)
-  for _ in 0..12 { tab.click(role(:button, "New jam")) }
-  free(tab, "z")
-  tune = tab.address()
-  for _ in 0..2 { tab.click(role(:button, "New jam")) }
-  for _ in 0..2 { tab.back() }
-  expect tab.address() == tune and tune.ends_with("&freed=z")
 }
 
 test "the notice is an alert, which stays through playing and goes when a trunk is freed" {

@@ -49,6 +49,8 @@ pub fn heard(voice: Voice) -> List<Text> {
   })
 }
 
+pub fn slides_heard() -> List<Text> { heard(:ring).filter(sound => sound.has('>')) }
+
 // Waits out some beats, and gives a word for each: the notes that were knocked, or "-" for none.
 pub fn knocks_on_next_beats(count: Int) -> Text {
   var words = List<Text>()

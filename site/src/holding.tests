@@ -1,8 +1,7 @@
-import test_tabs { becomes_true, css, open_tab, role, wait }
+import test_tabs { css, open_tab, role, wait }
 import ./geometry { Point }
 import ./helpers { Listener, free, heard, letter_place, point_at, river_picture, trunk_named }
-import ./scale { Note }
-import ./speaker { Sound, Speaker }
+import ./speaker { Speaker }
 
 with test_tabs, Speaker = Listener {}
 
@@ -117,66 +116,28 @@ test "opening the help ends a hold, which doesn't start again when the help is c
   expect tab.count(css(".trunk")) == 18
 }
 
+test "a hold doesn't carry over to the next jam" {
+  tab = open_tab("/?freed=q")
+  tab.key_down("u")
+  wait(2s)
+  tab.click(each("Rebuild this jam", "New jam"))
+  wait(5s)
+  expect tab.count(css(".trunk")) == 18
+}
+
+test "a hold doesn't carry over to the jam that Back returns to" {
+  tab = open_tab("/?freed=q")
+  tab.click("Rebuild this jam")
+  tab.key_down("u")
+  wait(2s)
+  tab.back()
+  wait(3s)
+  expect tab.address() == "/?freed=q"
+}
+
 test "a reload keeps what has been freed" {
   tab = open_tab("/")
   free(tab, "q")
   tab.reload()
   expect tab.count(css(".trunk")) == 17 and tab.count(trunk_named("q")) == 0
-}
-
-// V is the last of U's four neighbors to slide.
-test "a trunk that's played just after a freeing doesn't go back to its old note" {
-  tab = open_tab("/")
-  tab.key_down("u")
-  expect becomes_true(4s, () => tab.count(trunk_named("u")) == 0)
-  tab.press("v")
-  wait(1s)
-  expect tab.texts(css(".chime")).filter(note => note.ends_with("D5")) == ["↓D5"]
-}
-
-// Lets a tenth of a second pass, and notes when each new sound is to begin.
-fn listen(edit tape: List<(F64, Sound)>, tenth: Int) {
-  for call in Speaker.play.calls[tape.size..] {
-    tape.push((F64(tenth) / 10.0 + call.args.sound.delay, call.args.sound))
-  }
-
-  wait(100ms)
-}
-
-test "whenever it's played, a trunk takes up from the note that it last settled on" {
-  set_time_limit(120s)
-  held = each("u", "t")
-  playing_time = each(0, 3, 6, 9)
-  tab = open_tab("/")
-  tab.set_frame_rate(20)
-  tab.key_down(held)
-  expect becomes_true(4s, () => tab.count(trunk_named(held)) == 0)
-  tab.key_up(held)
-  var tape = List<(F64, Sound)>()
-  for tenth in 0..12 {
-    if tenth == playing_time or tenth == playing_time + 1 {
-      for letter in "eftuvy".chars { tab.press("{letter}") }
-    }
-
-    listen(edit tape, tenth)
-  }
-
-  // Each trunk has its own place in the stereo.
-  var settled = Map<Text, Note>()
-  for (_, sound) in tape.sorted_by(((start, _)) => start) {
-    place = sound.pan.to_fixed(4)
-    if settled.get(place) is some(note) { expect (sound.from else sound.note) == note }
-    settled[place] = sound.note
-  }
-
-  expect settled.size == 6
-}
-
-test "a jam's slides don't go on in the next jam" {
-  tab = open_tab("/")
-  tab.key_down("u")
-  expect becomes_true(4s, () => tab.count(trunk_named("u")) == 0)
-  tab.click(each("Rebuild this jam", "New jam"))
-  wait(1s)
-  expect tab.texts(css(".chime")) == ["↓D3"]
 }

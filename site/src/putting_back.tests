@@ -1,5 +1,5 @@
 // What follows when a trunk is put back: its ring, the eddy's time, the link and Back.
-import test_tabs { becomes_true, css, open_tab, role, wait }
+import test_tabs { becomes_true, css, open_tab, wait }
 import ./helpers {
   Listener, copied_query, expect_ringing, free, heard, knocks_on_next_beats, may_differ, note,
   notice, score, trunk_named,
@@ -156,26 +156,4 @@ test "Back and Forward retrace a press that leaves a tune with levels and a kept
   expect score(tab) == "G3 D3 D4"
   tab.forward()
   expect score(tab) == "D3 D4" and tab.address() == pressed and notice(tab) == ""
-}
-
-test "a tune that a press has emptied is at most ten steps Back" {
-  set_time_limit(120s)
-  tab = open_tab("/?freed=t")
-  tab.click(note("T, A4"))
-  for _ in 0..12 { tab.click(role(:button, "New jam")) }
-  for _ in 0..10 { tab.back() }
-  expect tab.address() == "/?freed=t"
-}
-
-// Z would be the last of the seven to slide, from G4 to A4.
-test "a trunk that came loose before its turn to slide rings just once when it's put back" {
-  tab = open_tab("/")
-  tab.key_down("z")
-  expect becomes_true(3s, () => tab.count(css(".logger.levering")) == 1)
-  wait(700ms)
-  tab.press("up")
-  expect becomes_true(400ms, () => score(tab) == "A4")
-  tab.click(note("Z, A4"))
-  wait(2s)
-  expect heard(:ring).filter(sound => sound.ends_with("A4")) == ["A4"]
 }

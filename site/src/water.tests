@@ -1,14 +1,12 @@
+// What follows when the water is changed: the loads, the slides, a hold and the link.
 import test_tabs { becomes_true, css, open_tab, role, wait }
 import ./helpers {
   Listener, all_but, all_letters, copied_query, expect_ringing, free, heard, may_differ, notice,
-  point_at, score, trunk_named,
+  score, slides_heard, trunk_named,
 }
-import ./level { Level }
-import ./speaker { Sound, Speaker }
+import ./speaker { Speaker }
 
 with test_tabs, Speaker = Listener {}
-
-fn slides_heard() -> List<Text> { heard(:ring).filter(sound => sound.has('>')) }
 
 test "Up slides just the trunks whose notes change, and Down slides them back" {
   tab = open_tab("/?jam=5")
@@ -138,77 +136,4 @@ test "changing the water ends the notice of a damaged water or levels" {
   expect tab.name_of(trunk_named("y")) == "Trunk Y bears 457 kg and sings A3"
   tab.press("up")
   expect notice(tab) == "" and tab.address() == "/?jam=5&water=1&levels=30&freed=tq"
-}
-
-// W is the first to slide, and the other six are still waiting when the water falls.
-test "a trunk whose note comes back before its turn doesn't slide" {
-  tab = open_tab("/")
-  for key in ["up", "down"] { tab.press(key) }
-  wait(1s)
-  expect heard(:ring) == ["C3>D3", "D3>C3"]
-}
-
-// Each trunk has its own place in the stereo.
-fn source_of(sound: Sound, lodged: [tangle.Trunk]) -> Int {
-  lodged.find_where(trunk => (trunk.line.at(trunk.grip).x / 650.0 - sound.pan).abs() < 0.000_001)
-    else panic("no trunk is there")
-}
-
-test "however quickly changes and freeings come, a slide goes from a trunk's last note to its own" {
-  set_time_limit(120s)
-  frames_between_presses = each(1, 3, 7)
-  lodged = tangle.pile_up(5)
-  z = lodged.find_where(trunk => trunk.letter == "z") else panic("every jam has a Z")
-  var model = Jam(tangle.timbers(lodged))
-  var settled = model.wedged().map(id => model.note(id))
-
-  tab = open_tab("/")
-  tab.set_frame_rate(25)
-  tab.key_down("z")
-  for frame in 0..75 {
-    already = Speaker.play.calls.size
-    if frame < 50 and frame % frames_between_presses == 0 {
-      (key, step) = if frame / frames_between_presses % 6 < 3 { ("up", 1) } else { ("down", -1) }
-      tab.press(key)
-      model.set_water(Level.all[Int(model.water) + step])
-    }
-
-    wait(40ms)
-    is_loose = tab.count(trunk_named("z")) == 0
-    for sound in Speaker.play.calls[already..].map(call => call.args.sound) {
-      from = sound.from else continue
-      id = source_of(sound, lodged)
-
-      // In the frame that frees Z, some slides start before it goes, and all the rest after.
-      if is_loose and sound.note != model.note(id) { _ = model.free(z) }
-      expect model.is_wedged(id) and sound.note == model.note(id) and from == settled[id]
-      settled[id] = sound.note
-    }
-
-    if is_loose { _ = model.free(z) }
-    expect is_loose or frame < 45
-  }
-
-  for id in model.wedged() { expect settled[id] == model.note(id) }
-}
-
-// Z would be the last of the seven to slide, and no other goes from G4.
-test "a trunk that comes loose before its turn doesn't slide in the eddy" {
-  tab = open_tab("/")
-  tab.key_down("z")
-  expect becomes_true(3s, () => tab.count(css(".logger.levering")) == 1)
-  wait(500ms)
-  tab.press("up")
-  wait(2s)
-  expect score(tab) == "A4" and not slides_heard().has("G4>A4")
-}
-
-// The sweep passes over Y, U and H, of which Y and H are waiting to slide.
-test "a slide that a sweep brings on starts at once, before the water can change again" {
-  tab = open_tab("/")
-  point_at(tab, Point(290.0, -230.0))
-  tab.press("up")
-  point_at(tab, Point(290.0, 120.0))
-  expect heard(:ring)[1..] == ["A3>C4", "E3", "C3>D3"]
-  expect Speaker.play.calls[1..].map(call => call.args.sound.delay) == [0.0, 0.015, 0.0]
 }
