@@ -1,5 +1,8 @@
-// Keeps the eddy's time, for both its picture and its sound.
-import ./eddy { Eddy, Floater, the_turn_passes_with_each_knock }
+// Keeps the eddy's time, for both its picture and its sound. The words that its claims use, and
+// the lemmas about it, are in current_proofs.stet.
+import ./eddy { Eddy, Floater, beats_in_a_circuit, the_turn_passes_with_each_knock }
+
+part current_proofs
 
 pub const seconds_in_a_beat = 0.25
 pub const beats_adrift = 10.0
@@ -39,166 +42,6 @@ pub fn Current.launch(edit self, trunk: Int) {
   @drifts[trunk] = Drift { arrival: @beat + beats_adrift }
 }
 
-// Call this just before the trunk at `position` leaves the eddy. Closing up could carry the next to
-// knock past the stone unheard, so the clock then turns back to meet it. It could also bring a
-// drifting trunk's beat round before it has arrived, so that trunk then hurries.
-pub fn Current.close_up(edit self, eddy: Eddy, position: Int) {
-  require 0 <= position < eddy.floaters.size
-
-  claim 0 <= old @next_beat - @next_beat <= eddy.floaters[position].beats
-
-  // Once they've closed up, just the same trunks are still to knock in this circuit.
-  spec old_place = (old @next_beat).floor_mod(eddy.circuit())
-  claim every at, floater in eddy.floaters {
-    new_start = floater.start - if at > position { eddy.floaters[position].beats } else { 0 }
-    at == position
-      or (new_start >= @next_beat.floor_mod(eddy.circuit())) == (floater.start >= old_place)
-  }
-
-  claim @next_beat.floor_div(eddy.circuit()) == (old @next_beat).floor_div(eddy.circuit())
-
-  // A trunk that would have arrived in time for a knock still does.
-  spec before = old self
-  claim every at in 0..eddy.floaters.size { @is_in_time(before, eddy, position, at) }
-
-  gone = eddy.floaters[position]
-  overshoot = @overshoot(eddy, gone)
-  @beat -= F64(overshoot)
-  for at, floater in eddy.floaters {
-    invariant every done in 0..at { @is_in_time(before, eddy, position, done) }
-    invariant every trunk: Int {
-      every beat: Int {
-        if before.has_arrived(trunk, beat) { @has_arrived(trunk, beat) }
-      }
-    }
-
-    edit drift = @drifts.get(floater.trunk) else continue
-    sooner = if at > position { gone.beats } else { 0 }
-    knock = drift.first_knock(floater, @next_beat, eddy.circuit())
-    drift.keep_time(overshoot, knock - sooner, @beat)
-    prove @is_in_time(before, eddy, position, at)
-  }
-
-  @next_beat -= overshoot
-}
-
-// Whether the trunk at `at` arrives by each knock that it had `before` the one at `position` left.
-spec fn Current.is_in_time(self, before: Current, eddy: Eddy, position: Int, at: Int) -> Bool {
-  require 0 <= position < eddy.floaters.size and 0 <= at < eddy.floaters.size
-
-  Floater { trunk, start, .. } = eddy.floaters[at]
-  sooner = if at > position { eddy.floaters[position].beats } else { 0 }
-  every beat: Size {
-    if eddy.circuit() == 32 and beat % 32 == start and before.will_knock(trunk, beat) {
-      @has_arrived(trunk, beat - sooner)
-    }
-  }
-}
-
-// How many beats past the stone the next trunk to knock would be carried, if `gone` left.
-fn Current.overshoot(self, eddy: Eddy, gone: Floater) -> Int {
-  require eddy.floaters.has(gone)
-
-  claim 0 <= result <= gone.beats and result <= @next_beat.floor_mod(eddy.circuit())
-
-  place = @next_beat.floor_mod(eddy.circuit())
-  if place <= gone.start { return 0 }
-  next = eddy.floaters.first_where(floater => floater.start >= place) else return 0
-  max(place - (next.start - gone.beats), 0)
-}
-
-// The first of a trunk's beats, on `from` or after it, by which it has arrived.
-fn Drift.first_knock(self, floater: Floater, from: Int, circuit: Int) -> Int {
-  require circuit > 0
-
-  claim result >= from
-  claim every other: Int {
-    if circuit == 32 and other >= from and other.floor_mod(32) == floater.start {
-      result <= other or F64(other) < @arrival
-    }
-  }
-
-  var beat = from + (floater.start - from).floor_mod(circuit)
-  while F64(beat) < @arrival {
-    invariant if circuit == 32 { beat.floor_mod(32) == floater.start.floor_mod(32) }
-
-    beat += circuit
-  }
-
-  beat
-}
-
-// Follows a clock that has just turned back to `now`. If it would then be late for `deadline`, it
-// goes on from where it is at a quicker pace.
-fn Drift.keep_time(edit self, turned_back: Int, deadline: Int, now: F64) {
-  require 0 <= turned_back <= 3
-
-  claim every beat: Int {
-    if old @arrival <= F64(beat) { @arrival <= F64(beat) }
-  }
-
-  claim every beat: Int {
-    if -3 <= deadline <= beat <= Size.largest() and not old @arrival.is_nan() {
-      @arrival <= F64(beat)
-    }
-  }
-
-  @arrival -= F64(turned_back)
-  if @arrival > F64(deadline) {
-    @beats *= (F64(deadline) - now) / (@arrival - now)
-    @arrival = F64(deadline)
-  }
-}
-
-// The trunk that was next to knock still is. If that's the one that left, it's the one behind it.
-pub proof fn closing_up_costs_no_trunk_its_turn(current: Current, eddy: Eddy, position: Int) {
-  require 0 <= position < eddy.floaters.size and eddy.floaters.size > 1
-  require eddy.circuit() == 32
-
-  spec turn = eddy.turn_at(current.next_beat)
-  spec next = if turn > position { turn - 1 } else { turn }
-  spec clock = closed_up(current, eddy, position).0
-  spec closed = closed_up(current, eddy, position).1
-  claim closed.turn_at(clock.next_beat) == if next == closed.floaters.size { 0 } else { next }
-
-  prove closed.circuit() == 32
-}
-
-// In any circuit in which a trunk would have knocked, it still does, even if it's drifting down.
-pub proof fn closing_up_costs_no_trunk_a_knock(
-  current: Current,
-  eddy: Eddy,
-  position: Int,
-  other: Int,
-  beat: Size,
-) {
-  require 0 <= position < eddy.floaters.size and 0 <= other < eddy.floaters.size
-  require other != position and eddy.circuit() == 32
-  require beat % 32 == eddy.floaters[other].start
-
-  spec clock = closed_up(current, eddy, position).0
-  spec closed = closed_up(current, eddy, position).1
-  spec was = eddy.floaters[other]
-  spec now = closed.floaters[if other > position { other - 1 } else { other }]
-  claim now.trunk == was.trunk and closed.circuit() == 32
-  claim if current.will_knock(was.trunk, beat) {
-    clock.will_knock(now.trunk, beat - was.start + now.start)
-  }
-}
-
-// Whether `advance` has yet to hand out a knock that a trunk has on this beat.
-spec fn Current.will_knock(self, trunk: Int, beat: Int) -> Bool {
-  beat >= @next_beat and @has_arrived(trunk, beat)
-}
-
-fn closed_up(take current: Current, take eddy: Eddy, position: Int) -> (Current, Eddy) {
-  require 0 <= position < eddy.floaters.size
-
-  current.close_up(eddy, position)
-  eddy.remove(position)
-  (current, eddy)
-}
-
 pub fn Current.beats_to_go(self, trunk: Int) -> F64 {
   max((@drifts.get(trunk)?.arrival else @beat) - @beat, 0.0)
 }
@@ -209,10 +52,7 @@ pub fn Current.progress(self, trunk: Int) -> F64 {
   1.0 - @beats_to_go(trunk) / drift.beats
 }
 
-spec fn Current.has_arrived(self, trunk: Int, beat: Int) -> Bool {
-  if @drifts.get(trunk) is some(drift) { drift.arrival <= F64(beat) } else { true }
-}
-
+// Lets time pass, and gives the knocks that have come due.
 pub fn Current.advance(edit self, seconds: F64, eddy: Eddy) -> List<Knock> {
   // The clock can't stand still, which would leave no beat due.
   claim identical(@beat, old @beat + seconds / seconds_in_a_beat)
@@ -285,4 +125,106 @@ pub fn Current.advance(edit self, seconds: F64, eddy: Eddy) -> List<Knock> {
   }
 
   knocks
+}
+
+// Call this just before the trunk at `position` leaves the eddy. Closing up could carry the next to
+// knock past the stone unheard, so the clock then turns back to meet it. It could also bring a
+// drifting trunk's beat round before it has arrived, so that trunk then hurries.
+pub fn Current.close_up(edit self, eddy: Eddy, position: Int) {
+  require 0 <= position < eddy.floaters.size
+
+  claim 0 <= old @next_beat - @next_beat <= eddy.floaters[position].beats
+
+  // Once they've closed up, just the same trunks are still to knock in this circuit.
+  spec old_place = (old @next_beat).floor_mod(eddy.circuit())
+  claim every at, floater in eddy.floaters {
+    new_start = floater.start - if at > position { eddy.floaters[position].beats } else { 0 }
+    at == position
+      or (new_start >= @next_beat.floor_mod(eddy.circuit())) == (floater.start >= old_place)
+  }
+
+  claim @next_beat.floor_div(eddy.circuit()) == (old @next_beat).floor_div(eddy.circuit())
+
+  // A trunk that would have arrived in time for a knock still does.
+  spec before = old self
+  claim every at in 0..eddy.floaters.size { @is_in_time(before, eddy, position, at) }
+
+  gone = eddy.floaters[position]
+  overshoot = @overshoot(eddy, gone)
+  @beat -= F64(overshoot)
+  for at, floater in eddy.floaters {
+    invariant every done in 0..at { @is_in_time(before, eddy, position, done) }
+    invariant every trunk: Int {
+      every beat: Int {
+        if before.has_arrived(trunk, beat) { @has_arrived(trunk, beat) }
+      }
+    }
+
+    edit drift = @drifts.get(floater.trunk) else continue
+    sooner = if at > position { gone.beats } else { 0 }
+    knock = drift.first_knock(floater, @next_beat, eddy.circuit())
+    drift.keep_time(overshoot, knock - sooner, @beat)
+    prove @is_in_time(before, eddy, position, at)
+  }
+
+  @next_beat -= overshoot
+}
+
+// How many beats past the stone the next trunk to knock would be carried, if `gone` left.
+fn Current.overshoot(self, eddy: Eddy, gone: Floater) -> Int {
+  require eddy.floaters.has(gone)
+
+  claim 0 <= result <= gone.beats and result <= @next_beat.floor_mod(eddy.circuit())
+
+  place = @next_beat.floor_mod(eddy.circuit())
+  if place <= gone.start { return 0 }
+  next = eddy.floaters.first_where(floater => floater.start >= place) else return 0
+  max(place - (next.start - gone.beats), 0)
+}
+
+// The first of a trunk's beats, on `from` or after it, by which it has arrived.
+fn Drift.first_knock(self, floater: Floater, from: Int, circuit: Int) -> Int {
+  require circuit > 0
+
+  claim result >= from
+  claim every other: Int {
+    if circuit == beats_in_a_circuit
+        and other >= from
+        and other.floor_mod(beats_in_a_circuit) == floater.start {
+      result <= other or F64(other) < @arrival
+    }
+  }
+
+  var beat = from + (floater.start - from).floor_mod(circuit)
+  while F64(beat) < @arrival {
+    invariant if circuit == beats_in_a_circuit {
+      beat.floor_mod(beats_in_a_circuit) == floater.start.floor_mod(beats_in_a_circuit)
+    }
+
+    beat += circuit
+  }
+
+  beat
+}
+
+// Follows a clock that has just turned back to `now`. If it would then be late for `deadline`, it
+// goes on from where it is at a quicker pace.
+fn Drift.keep_time(edit self, turned_back: Int, deadline: Int, now: F64) {
+  require 0 <= turned_back <= 3
+
+  claim every beat: Int {
+    if old @arrival <= F64(beat) { @arrival <= F64(beat) }
+  }
+
+  claim every beat: Int {
+    if -3 <= deadline <= beat <= Size.largest() and not old @arrival.is_nan() {
+      @arrival <= F64(beat)
+    }
+  }
+
+  @arrival -= F64(turned_back)
+  if @arrival > F64(deadline) {
+    @beats *= (F64(deadline) - now) / (@arrival - now)
+    @arrival = F64(deadline)
+  }
 }
