@@ -1,18 +1,14 @@
 // Keeps the eddy's time, for both its picture and its sound. The words that its claims use, and
 // the lemmas about it, are in current_proofs.stet.
-import ./eddy { Eddy, Floater, beats_in_a_circuit, the_turn_passes_with_each_knock }
+import ./drift { Drift, beats_adrift }
+import ./eddy { Eddy, Floater, beats_in_a_circuit, most_beats, the_turn_passes_with_each_knock }
 
 part current_proofs
 
 pub const seconds_in_a_beat = 0.25
-pub const beats_adrift = 10.0
 
 // Knocks are handed out a little early, so that they sound on time even when a frame is late.
 const beats_of_notice = 0.3
-
-// `arrival` is when a trunk reaches the eddy, and `beats` is how long the whole way takes at its
-// pace.
-data Drift { arrival: F64, beats: F64 = beats_adrift }
 
 // A trunk that has no drift was in the eddy from the start.
 pub type Current {
@@ -127,9 +123,7 @@ pub fn Current.advance(edit self, seconds: F64, eddy: Eddy) -> List<Knock> {
   knocks
 }
 
-// Call this just before the trunk at `position` leaves the eddy. Closing up could carry the next to
-// knock past the stone unheard, so the clock then turns back to meet it. It could also bring a
-// drifting trunk's beat round before it has arrived, so that trunk then hurries.
+// Keeps the others in time as the trunk at `position` leaves `eddy`, and those behind it close up.
 pub fn Current.close_up(edit self, eddy: Eddy, position: Int) {
   require 0 <= position < eddy.floaters.size
 
@@ -146,28 +140,11 @@ pub fn Current.close_up(edit self, eddy: Eddy, position: Int) {
   claim @next_beat.floor_div(eddy.circuit()) == (old @next_beat).floor_div(eddy.circuit())
 
   // A trunk that would have arrived in time for a knock still does.
-  spec before = old self
-  claim every at in 0..eddy.floaters.size { @is_in_time(before, eddy, position, at) }
+  claim every at in 0..eddy.floaters.size { @is_in_time(old self, eddy, position, at) }
 
-  gone = eddy.floaters[position]
-  overshoot = @overshoot(eddy, gone)
-  @beat -= F64(overshoot)
-  for at, floater in eddy.floaters {
-    invariant every done in 0..at { @is_in_time(before, eddy, position, done) }
-    invariant every trunk: Int {
-      every beat: Int {
-        if before.has_arrived(trunk, beat) { @has_arrived(trunk, beat) }
-      }
-    }
-
-    edit drift = @drifts.get(floater.trunk) else continue
-    sooner = if at > position { gone.beats } else { 0 }
-    knock = drift.first_knock(floater, @next_beat, eddy.circuit())
-    drift.keep_time(overshoot, knock - sooner, @beat)
-    prove @is_in_time(before, eddy, position, at)
-  }
-
-  @next_beat -= overshoot
+  before = copy self
+  @turn_back(@overshoot(eddy, eddy.floaters[position]))
+  @hurry_latecomers(before, eddy, position)
 }
 
 // How many beats past the stone the next trunk to knock would be carried, if `gone` left.
@@ -182,49 +159,41 @@ fn Current.overshoot(self, eddy: Eddy, gone: Floater) -> Int {
   max(place - (next.start - gone.beats), 0)
 }
 
-// The first of a trunk's beats, on `from` or after it, by which it has arrived.
-fn Drift.first_knock(self, floater: Floater, from: Int, circuit: Int) -> Int {
-  require circuit > 0
+// Turns the clock back to meet a trunk that would be carried past the stone unheard. Those that are
+// drifting down have as far to go as they had.
+fn Current.turn_back(edit self, beats: Int) {
+  require 0 <= beats <= most_beats and beats <= @next_beat
 
-  claim result >= from
-  claim every other: Int {
-    if circuit == beats_in_a_circuit
-        and other >= from
-        and other.floor_mod(beats_in_a_circuit) == floater.start {
-      result <= other or F64(other) < @arrival
-    }
-  }
+  claim @next_beat == old @next_beat - beats
+  claim @is_never_later_than(old self)
 
-  var beat = from + (floater.start - from).floor_mod(circuit)
-  while F64(beat) < @arrival {
-    invariant if circuit == beats_in_a_circuit {
-      beat.floor_mod(beats_in_a_circuit) == floater.start.floor_mod(beats_in_a_circuit)
-    }
-
-    beat += circuit
-  }
-
-  beat
+  @beat -= F64(beats)
+  @next_beat -= beats
+  for _, edit drift in @drifts { drift.arrival -= F64(beats) }
 }
 
-// Follows a clock that has just turned back to `now`. If it would then be late for `deadline`, it
-// goes on from where it is at a quicker pace.
-fn Drift.keep_time(edit self, turned_back: Int, deadline: Int, now: F64) {
-  require 0 <= turned_back <= 3
+// Closing up could bring a drifting trunk's beat round before it has arrived. So each has to be in
+// time for the first knock that it had on the clock as it was `before`, wherever that has moved to.
+fn Current.hurry_latecomers(edit self, before: Current, eddy: Eddy, position: Int) {
+  require 0 <= position < eddy.floaters.size
+  proved require @is_never_later_than(before)
 
-  claim every beat: Int {
-    if old @arrival <= F64(beat) { @arrival <= F64(beat) }
-  }
+  claim @next_beat == old @next_beat
+  claim every at in 0..eddy.floaters.size { @is_in_time(before, eddy, position, at) }
 
-  claim every beat: Int {
-    if -3 <= deadline <= beat <= Size.largest() and not old @arrival.is_nan() {
-      @arrival <= F64(beat)
+  for at, floater in eddy.floaters {
+    invariant every done in 0..at { @is_in_time(before, eddy, position, done) }
+    invariant @is_never_later_than(before)
+
+    was = before.drifts.get(floater.trunk) else continue
+    edit drift = @drifts.get(floater.trunk) else continue
+    sooner = if at > position { eddy.floaters[position].beats } else { 0 }
+    knock = was.first_knock(floater, before.next_beat, eddy.circuit())
+    drift.hurry(knock - sooner, @beat)
+    prove every beat: Size {
+      if knock <= beat { drift.arrival <= F64(beat - sooner) }
     }
-  }
 
-  @arrival -= F64(turned_back)
-  if @arrival > F64(deadline) {
-    @beats *= (F64(deadline) - now) / (@arrival - now)
-    @arrival = F64(deadline)
+    prove @is_in_time(before, eddy, position, at)
   }
 }

@@ -5,6 +5,14 @@ spec fn Current.has_arrived(self, trunk: Int, beat: Int) -> Bool {
   if @drifts.get(trunk) is some(drift) { drift.arrival <= F64(beat) } else { true }
 }
 
+spec fn Current.is_never_later_than(self, before: Current) -> Bool {
+  every trunk: Int {
+    every beat: Int {
+      if before.has_arrived(trunk, beat) { @has_arrived(trunk, beat) }
+    }
+  }
+}
+
 // Whether `advance` has yet to hand out a knock that a trunk has on this beat.
 spec fn Current.will_knock(self, trunk: Int, beat: Int) -> Bool {
   beat >= @next_beat and @has_arrived(trunk, beat)

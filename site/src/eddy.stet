@@ -5,7 +5,8 @@ import ./scale { Note }
 pub const beats_in_a_circuit = 32
 
 // A longer trunk takes more room in the eddy, so its note is a longer one.
-pub type Beats = Int where 1 <= it <= 3
+pub const most_beats = 3
+pub type Beats = Int where 1 <= it <= most_beats
 
 // `start` is the beat of each circuit on which it knocks.
 pub data Floater { key trunk: Int, note: Note, start: Int, beats: Beats }
