@@ -13,6 +13,13 @@
   --radius: 3px;
 }
 
+/* How far the jam is from the window's edges, which the header and the gauge go by. */
+main {
+  --painting: calc(100dvh - var(--footer-room));
+  --above-jam: max(58 / 920 * var(--painting), var(--painting) / 2 - (460 - 58) / 1120 * 100vw);
+  --beside-jam: calc(50vw - 534 / 920 * var(--painting));
+}
+
 main {
   position: fixed;
   inset: 0;
@@ -48,49 +55,6 @@ main { --footer-room: max(0px, 11rem - 12vh) }
 .river > svg { outline: none }
 .river > svg * { pointer-events: none }
 .river.over-trunk { cursor: pointer }
-
-/* The wide stage is 1120 by 920, and no jam has ink within 58 of its top, or beyond 534 to the
-   right of its middle. The header rises as far as it must to stay above that. */
-main > header {
-  --painting: calc(100dvh - var(--footer-room));
-  --above-jam: max(58 / 920 * var(--painting), var(--painting) / 2 - (460 - 58) / 1120 * 100vw);
-  --beside-jam: calc(50vw - 534 / 920 * var(--painting));
-  --top: clamp(0.5rem, 2.4vmin, 1.5rem);
-  --side: clamp(0.75rem, 3.6vmin, 2rem);
-
-  position: absolute;
-  inset: 0 0 auto;
-  display: flex;
-  align-items: start;
-  justify-content: space-between;
-  padding: clamp(0px, var(--above-jam) - var(--control-height), var(--top)) var(--side) 0;
-  pointer-events: none;
-}
-
-main > header > :first-child {
-  min-width: 0;
-  min-height: var(--control-height);
-  align-content: center;
-}
-
-/* A low, wide window has no room above the jam, so the toolbar wraps to fit beside it. */
-@media (min-aspect-ratio: 4 / 3) and (max-height: 44em) {
-  header > .tools { flex-wrap: wrap; max-width: calc(var(--beside-jam) - var(--side)) }
-
-  /* It needn't rise there, unless it's squeezed into one column, which could reach the hint. */
-  @media (min-aspect-ratio: 8 / 5) {
-    main > header { padding-top: var(--top) }
-  }
-}
-
-h1 {
-  position: relative;
-  margin: 0;
-  font-size: clamp(1.1rem, 3.6vmin, 2rem);
-  font-weight: 400;
-  letter-spacing: 0.02em;
-  white-space: nowrap;
-}
 
 .paper { fill: var(--paper) }
 
@@ -140,9 +104,9 @@ main > footer {
 /* A high-contrast theme colors the words and the buttons, each on a ground of its own. The painting
    keeps its paper, since its shades of ink are the loads. */
 @media (forced-colors: active) {
-  main, .tools::before, .ending::before { forced-color-adjust: none }
+  main, .ending::before { forced-color-adjust: none }
   main > :is(header, footer, .gauge, .ending) { forced-color-adjust: auto }
-  main :is(h1, h2, p, li, .tools > button) { background-color: Canvas }
+  main :is(h1, h2, p, li) { background-color: Canvas }
   h1, .ending > :is(h2, p) { outline: 3px solid Canvas }
 
   /* The theme's ring might not show on paper. */

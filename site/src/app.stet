@@ -1,9 +1,10 @@
 import ./chime_view { Chimes }
 import ./chimes
-import ./controls { Ending, Hint, Notice, Reading, SoundButton, Toolbar }
+import ./controls { Ending, Hint, Notice, SoundButton }
 import ./eddy_view { EddyView }
 import ./gauge { Gauge }
 import ./hands
+import ./header { Header }
 import ./holding
 import ./ink { Layer }
 import ./jam_view { JamView }
@@ -49,10 +50,7 @@ view Page() {
         <LoggerView pose={holding.worker.pose()}/>
       </Layer>
     </div>
-    <header>
-      <div><h1>"The Log Jam Harp"</h1><Reading/></div>
-      <Toolbar/>
-    </header>
+    <Header/>
     <Gauge/>
     if river.log_jam.is_cleared() { <Ending/> }
     <footer><SoundButton/><Notice/><Hint/><Score/></footer>

@@ -1,21 +1,4 @@
-/* It fills from its right end, so that no button moves when Mute appears, even if it wraps. */
-.tools { position: relative; display: flex; flex-direction: row-reverse }
-.tools > button { border-radius: 50% }
-.tools > button:nth-last-of-type(2) { order: 1 }
-.tools > button:nth-last-of-type(3) { order: 2 }
-.tools > button:nth-last-of-type(4) { order: 3 }
-.tools > button:nth-last-of-type(5) { order: 4 }
-.tools, button { pointer-events: auto }
-
-/* This clearing hides the scenery behind the buttons, and lies under the trunks. */
-.tools::before {
-  content: "";
-  position: absolute;
-  inset: 0;
-  z-index: -1;
-  background: var(--paper);
-  box-shadow: 0 0 18px 14px var(--paper);
-}
+button { pointer-events: auto }
 
 .help h2 { outline: none }
 .help p { margin: 0.7em 0 0; color: var(--ink) }
@@ -93,8 +76,4 @@
 
 @keyframes appear {
   from { opacity: 0 }
-}
-
-@media (max-width: 26rem) {
-  .tools > button { width: 10vw; min-width: 0 }
 }

@@ -3,7 +3,6 @@ import browser
 import icons { Icon }
 import widgets/dialog
 import widgets/toasts
-import widgets/tooltips
 import ./address { Damage }
 import ./chimes
 import ./history
@@ -12,46 +11,7 @@ import ./moves
 import ./readings
 import ./river
 
-pub view Toolbar() {
-  var shows_help = false
-
-  <div class="tools">
-    if chimes.is_awake {
-      <Tool label={if chimes.is_muted { "Unmute" } else { "Mute" }} on.click={chimes.toggle_mute()}>
-        <Icon name={if chimes.is_muted { icons.volume_x } else { icons.volume_2 }}/>
-      </Tool>
-    }
-    <Tool label="Rebuild this jam" disabled={river.is_whole} on.click={rebuild()}>
-      <Icon name={icons.rotate_ccw}/>
-    </Tool>
-    <Tool label="New jam" on.click={moves.find_another()}><Icon name={icons.shuffle}/></Tool>
-    <Tool label="Copy a link" on.click={copy_link()}><Icon name={icons.link}/></Tool>
-    <Tool
-      label="How to play"
-      on.click={
-        holding.let_go_of_all()
-        @shows_help = true
-      }
-    >
-      <Icon name={icons.info}/>
-    </Tool>
-    if @shows_help { <Help on.close={@shows_help = false}/> }
-    <tooltips.Tooltips/>
-    <toasts.ToastList/>
-  </div>
-}
-
-view Tool(label: Str, children: view(), ...button) {
-  <button class="ghost icon" aria-label={label} data-tip={label} ...>children()</button>
-}
-
-// The button is about to be disabled, and would swallow keys if it kept the focus.
-fn rebuild() {
-  moves.rebuild()
-  Window.focus("river")
-}
-
-action copy_link() {
+pub action copy_link() {
   skip if running
 
   link = "{window.origin}{window.location.pathname}{river.link_to(river.log_jam).query()}"
@@ -64,7 +24,7 @@ action copy_link() {
   }
 }
 
-view Help(on.close) {
+pub view Help(on.close) {
   <dialog.Dialog class="help" aria-label="How to play" on.close={on.close()}>
     <h2 tabindex="-1" autofocus>"How to play"</h2>
     <p>
