@@ -13,11 +13,37 @@
   --radius: 3px;
 }
 
-/* How far the jam is from the window's edges, which the header and the gauge go by. */
+/* Where a trunk can be in the window, which header.css and gauge.css keep clear of. The stage is
+   centered in the painting, and is as large as will fit. Plain numbers are in the stage's units. */
 main {
-  --painting: calc(100dvh - var(--footer-room));
-  --above-jam: max(58 / 920 * var(--painting), var(--painting) / 2 - (460 - 58) / 1120 * 100vw);
-  --beside-jam: calc(50vw - 534 / 920 * var(--painting));
+  --painting-height: calc(100dvh - var(--footer-room));
+
+  /* These are copied from `wide` in stage.stet. The last is from its top to the jam's middle. */
+  --stage-width: 1120;
+  --stage-height: 920;
+  --jam-middle: 310;
+
+  /* How far ink can be from that middle, which is `jam_reach` plus `ink_reach` in layout.tests. */
+  --reach-x: calc(514 + 20);
+  --reach-y: calc(232 + 20);
+
+  /* The room above the jam is 58 units, and more if the window's width is what limits the stage. */
+  --headroom: calc(var(--jam-middle) - var(--reach-y));
+  --above-wide-jam: max(
+    var(--headroom) / var(--stage-height) * var(--painting-height),
+    var(--painting-height) / 2
+      - (var(--stage-height) / 2 - var(--headroom)) / var(--stage-width) * 100vw
+  );
+  --beside-wide-jam: calc(50vw - var(--reach-x) / var(--stage-height) * var(--painting-height));
+
+  /* Its ink ends (310 + 252) / 920 = 0.611 of the way down, and this leaves a small gap. */
+  --below-wide-jam: calc(0.615 * var(--painting-height));
+
+  /* The `tall` stage is 1220 high, with the jam's middle at 450. It stretches the jam by 1.1, so
+     ink reaches 232 * 1.1 + 20 = 275 each way, from 0.143 to 0.594 of the way down. These leave a
+     gap too. */
+  --above-tall-jam: calc(0.142 * var(--painting-height));
+  --below-tall-jam: calc(0.596 * var(--painting-height));
 }
 
 main {
@@ -36,14 +62,7 @@ main {
   fill: var(--ink);
 }
 
-/* The painting leaves room for all that the footer can hold, less what's blank below the eddy
-   anyway. The room stays when it's empty, so that no trunk moves under the player's hand. */
-main { --footer-room: max(0px, 11rem - 12vh) }
-.scenery, .river { height: calc(100% - var(--footer-room)) }
-
-@media (orientation: portrait) {
-  main { --footer-room: max(0px, 11rem - 15vh) }
-}
+.scenery, .river { height: var(--painting-height) }
 
 .river {
   touch-action: none;
@@ -67,11 +86,24 @@ main > footer {
   pointer-events: none;
 }
 
+/* The painting leaves room for all that the footer can hold, less what's blank below the eddy
+   anyway. The room stays when it's empty, so that no trunk moves under the player's hand. */
+main {
+  --footer-room: max(0px, var(--full-footer) - var(--blank-below-eddy));
+  --full-footer: 11rem;
+  --blank-below-eddy: 12vh;
+}
+
+@media (orientation: portrait) {
+  main { --blank-below-eddy: 15vh }
+}
+
 /* A wide window has room on each side of the eddy, so only the score has to go below it. */
 @media (orientation: landscape) and (min-width: 56em),
   (orientation: landscape) and (max-height: 28em) {
-  main { --footer-room: max(0px, 2.5rem - 8vh) }
+  main { --full-footer: 2.5rem; --blank-below-eddy: 8vh }
 
+  /* The middle column is about 660 of the stage's units, to clear the eddy's 590. */
   main > footer {
     display: grid;
     grid-template:

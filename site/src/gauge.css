@@ -1,15 +1,18 @@
-/* It stands to the left of the eddy, below any jam and above the notice. */
+/* It stands to the left of the eddy, below any jam and above the notice. style.css works out
+   where the jam is. At its tallest it has room for its name, and four buttons that fit a finger. */
 .gauge {
-  --painting: calc(100% - var(--footer-room));
-  --top: calc(0.615 * var(--painting));
+  --gauge-top: var(--below-wide-jam);
+  --tallest: 12.25rem;
+  --below-header: 3.9rem;
+  --notice-room: 7.1rem;
 
   position: absolute;
-  top: var(--top);
+  top: var(--gauge-top);
   left: clamp(2px, 8vw - 27px, 1.8rem);
   display: flex;
   flex-direction: column;
   width: clamp(3.2rem, 10vmin, 5rem);
-  height: min(12.25rem, 100% - var(--top) - 7.1rem);
+  height: min(var(--tallest), 100% - var(--gauge-top) - var(--notice-room));
   font-size: clamp(0.7rem, 2.1vmin, 1rem);
   font-style: italic;
   line-height: 1.15;
@@ -47,25 +50,32 @@
   .gauge [aria-pressed="true"] { text-decoration: underline; outline-color: currentColor }
 }
 
-/* The tall stage's jam ends a little higher. */
+/* This is where `for_window` in stage.stet picks the tall stage. */
 @media (aspect-ratio < 4 / 5) {
-  .gauge { --top: calc(0.596 * var(--painting)) }
+  .gauge { --gauge-top: var(--below-tall-jam) }
 }
 
 /* A low, wide window has more room beside the jam than below it. */
 @media (min-aspect-ratio: 3 / 2) and (max-height: 48em) {
-  .gauge { --top: max(3.9rem, 50% - 7.5rem); left: 0.75rem; height: min(12.25rem, 100% - 10.5rem) }
+  .gauge {
+    --gauge-top: max(var(--below-header), 50% - 7.5rem);
+
+    left: 0.75rem;
+    height: min(var(--tallest), 100% - 10.5rem);
+  }
 }
 
-/* A slim one has none beside the eddy, so the gauge lies above the jam, and rises to the right. */
+/* A slim one has none beside the eddy, so the gauge lies above the jam, and rises to the right.
+   20 / 37 is a choice, and follows from nothing in the stage. It falls between a phone of 9 by 16,
+   where the gauge just fits beside the eddy, and one of 9 by 18, where it doesn't. */
 @media (max-aspect-ratio: 20 / 37) {
   .gauge {
-    --top: 3.9rem;
+    --gauge-top: var(--below-header);
 
     left: 50%;
     flex-direction: row-reverse;
     width: 18rem;
-    height: clamp(1.75rem, 0.142 * var(--painting) - var(--top), 2.75rem);
+    height: clamp(1.75rem, var(--above-tall-jam) - var(--gauge-top), 2.75rem);
     translate: -50% 0;
   }
 

@@ -1,4 +1,4 @@
-/* It rises as far as it must to stay above the jam. */
+/* It rises as far as it must to stay above the jam. style.css works out where that is. */
 header {
   --top-margin: clamp(0.5rem, 2.4vmin, 1.5rem);
   --side-margin: clamp(0.75rem, 3.6vmin, 2rem);
@@ -8,7 +8,7 @@ header {
   display: flex;
   align-items: start;
   justify-content: space-between;
-  padding-top: clamp(0px, var(--above-jam) - var(--control-height), var(--top-margin));
+  padding-top: clamp(0px, var(--above-wide-jam) - var(--control-height), var(--top-margin));
   padding-inline: var(--side-margin);
   pointer-events: none;
 }
@@ -50,7 +50,7 @@ h1 {
 
 /* A low, wide window has no room above the jam, so the toolbar wraps to fit beside it. */
 @media (min-aspect-ratio: 4 / 3) and (max-height: 44em) {
-  .tools { flex-wrap: wrap; max-width: calc(var(--beside-jam) - var(--side-margin)) }
+  .tools { flex-wrap: wrap; max-width: calc(var(--beside-wide-jam) - var(--side-margin)) }
 
   /* It needn't rise there, unless it's squeezed into one column, which could reach the hint. */
   @media (min-aspect-ratio: 8 / 5) {

@@ -46,6 +46,7 @@ test "the button, the notice, the hint and the score cover nothing, for a whole 
 }
 
 // No jam's trunks lie further than this from its middle, and no ink is further from its line.
+// style.css has a copy of these figures.
 const jam_reach = Point(514.0, 232.0)
 const ink_reach = Point(20.0, 20.0)
 

@@ -1,5 +1,5 @@
-// Where things go on the paper, for a wide window and for a tall one. The jam's middle is at (0,
-// 0).
+// Where things go on the paper, for a wide window and for a tall one. The jam's middle is at
+// (0, 0). style.css and gauge.css go by these figures too, so change them together.
 import ./geometry { Line, Point }
 import ./tangle { Trunk }
 
