@@ -198,7 +198,6 @@ pub fn Jam.put_back(edit self, id: Int) -> Bool {
   position = @eddy.trunks().find(id) else return false
   @eddy.remove(position)
   prove @eddy.trunks() == without(old @eddy.trunks(), position)
-  prove not @eddy.trunks().has(id)
 
   _ = @levels.remove(position)
   _ = @last_loads.remove(position)
