@@ -52,7 +52,7 @@ h1 {
 @media (min-aspect-ratio: 4 / 3) and (max-height: 44em) {
   .tools { flex-wrap: wrap; max-width: calc(var(--beside-wide-jam) - var(--side-margin)) }
 
-  /* It needn't rise there, unless it's squeezed into one column, which could reach the hint. */
+  /* The header needn't rise there, unless one column of buttons could reach the hint. */
   @media (min-aspect-ratio: 8 / 5) {
     header { padding-top: var(--top-margin) }
   }
